@@ -1,6 +1,7 @@
 // The messages that the table and its clients exchange. Each is one JSON object in one frame.
 import json { Json }
 import ./frames
+import ./geometry { Segment }
 
 // Numbers stay below 2^53, so that any JSON reader gets them exactly.
 pub const max_number = (1 << 53) - 1
@@ -8,18 +9,54 @@ pub const max_number = (1 << 53) - 1
 // Names the sheet of metal on the table. A table that restarts has a different one.
 pub type SheetId = Int where 0 <= it <= max_number
 
+// A job's segments are numbered from 1, so the number of the last one that was cut is also how many
+// have been cut.
+pub type Count = Int where 0 <= it <= max_number
+
+// Credits belong to an epoch, and each interruption ends one.
+pub type Epoch = Int where 0 <= it <= max_number
+
+pub const max_buffer_size = 256
+
+pub type JobId = Text where 1 <= it.size <= 64 and it.bytes.all(c => c is '0'..='9' | 'a'..='z')
+
+pub data Job { id: JobId, segments: Count }
+
 // From a client to the table.
 pub type Request = command(Operate)
 
 pub Request is Json { tag = :member("type") }
 
+// Asks to cut a job. A sender that's coming back names the sheet that it was cutting.
+pub data Open { job: Job, sheet: SheetId? = none }
+
+// One segment, which spends one credit of that epoch.
+pub data Delivery { epoch: Epoch, number: Count, segment: Segment }
+
 pub data Operate { command: Command }
 pub type Command = status
 
 // From the table to a client.
-pub type Report = status(Status) | refused(Refused)
+pub type Report =
+  | opened(Opened)
+  | start(Start)
+  | credit(Credit)
+  | ack(Numbered)  // The segment has arrived. It may never reach the torch.
+  | cut(Numbered)  // The segment has been fully cut.
+  | status(Status)
+  | refused(Refused)
 
 pub Report is Json { tag = :member("type") }
+
+pub data Opened { sheet: SheetId }
+
+// Begins an epoch, with no credits. The next segment to send is the one after `last_cut`.
+pub data Start { epoch: Epoch, last_cut: Count }
+
+pub data Credit { epoch: Epoch, count: CreditCount }
+pub type CreditCount = Int where 1 <= it <= max_buffer_size
+
+pub data Numbered { number: Count }
 
 pub data Status { sheet: SheetId }
 
@@ -28,6 +65,11 @@ pub data Refused { reason: Refusal }
 
 pub table Refusal | message: Str {
   malformed       | "the table didn't understand the message"
+  no_credit       | "a segment was sent without a credit"
+  out_of_order    | "a segment was sent out of order"
+  busy            | "another sender is using the table"
+  other_job       | "the sheet on the table belongs to another job"
+  other_sheet     | "the sheet has been changed, or the table has restarted"
 }
 
 pub fn Request.frame(self) -> List<u8> { frames.wrap(json.encode(self)) }

@@ -1,0 +1,149 @@
+// The table's rules: its buffer, its credits and its progress through a job. Nothing here waits.
+// A method that has something to tell the sender returns the reports, in order.
+import /share/protocol { Count, Credit, Delivery, Epoch, Job, Numbered, Open, Opened, Refusal }
+import /share/protocol { Report, SheetId, Start }
+
+pub type Capacity = Int where 1 <= it <= protocol.max_buffer_size
+
+pub type Machine {
+  pub readonly capacity: Capacity,
+  pub readonly sheet: SheetId,
+  pub readonly job: Job? = none,
+  pub readonly last_cut: Count = 0,
+  pub readonly has_sender: Bool = false,
+  pub readonly epoch: Epoch = 0,
+  pub readonly credits: Size = 0,                   // Granted in this epoch, and not yet spent.
+  pub readonly buffer: List<Delivery> = [],         // The first one is under the torch.
+  finished: ProofOnly<List<Int>> = proof_only([]),  // The number of each cut made in this sheet.
+}
+  // The sheet's cuts are segments 1, 2, 3 and so on, with none skipped and none repeated.
+  claim @finished.size == @last_cut and every i in 0..@finished.size { @finished[i] == i + 1 }
+
+  // The buffer carries on from there, and holds nothing from before an interruption.
+  claim every i in 0..@buffer.size {
+    @buffer[i].number == @last_cut + i + 1 and @buffer[i].epoch == @epoch
+  }
+
+  // Each credit has room in the buffer, and a segment of the job left to spend it on.
+  claim @buffer.size + @credits <= @capacity
+  claim @last_cut + @buffer.size + @credits <= segments_in(@job)
+
+  // A table that has stopped holds nothing, and one that's running is never short of credits.
+  claim @buffer.size + @credits
+    == if @has_sender { min(@capacity, segments_in(@job) - @last_cut) } else { 0 }
+
+  // An epoch that has ended never comes back.
+  claim every method { @epoch >= old @epoch }
+
+fn segments_in(job: Job?) -> Count { job?.segments else 0 }
+
+pub fn Machine.new(capacity: Capacity, sheet: SheetId) -> Machine { Machine { capacity, sheet } }
+
+// Gives the table to a sender, and tells it where to pick up.
+pub fn Machine.open(edit self, request: Open) -> List<Report> fails Refusal {
+  claim succeeds
+    == (not old @has_sender
+      and (old @job is none or old @job == request.job)
+      and (request.sheet is none or request.sheet == old @sheet))
+  claim if succeeds {
+    @has_sender and @job == request.job and @last_cut == old @last_cut
+  }
+
+  claim if succeeds { is_announced(self, result[1..]) }
+  claim if fails { identical(self, old self) }
+
+  if request.sheet is some(sheet) and sheet != @sheet { fail :other_sheet }
+  if @job is some(job) and job != request.job { fail :other_job }
+  if @has_sender { fail :busy }
+
+  @job = request.job
+  @has_sender = true
+  @credits = min(@capacity, request.job.segments - @last_cut)
+  [Report.opened(Opened { sheet: @sheet })] + @announcement()
+}
+
+// What a sender is told when an epoch begins.
+fn Machine.announcement(self) -> List<Report> {
+  var reports: List<Report> = [:start(Start { epoch: @epoch, last_cut: @last_cut })]
+  if @credits > 0 {
+    reports.push(:credit(Credit { epoch: @epoch, count: @credits }))
+  }
+
+  reports
+}
+
+// The reports give the last segment that was really cut, and exactly the credits that will be
+// honored.
+spec fn is_announced(machine: Machine, reports: [Report]) -> Bool {
+  reports.first() is some(:start(start))
+    and start.last_cut == machine.last_cut
+    and start.epoch == machine.epoch
+    and grants(reports[1..], machine.epoch, machine.credits)
+}
+
+spec fn grants(reports: [Report], epoch: Int, count: Int) -> Bool {
+  match reports {
+    [] => count == 0
+    [:credit(credit)] => credit.epoch == epoch and credit.count == count
+    else => false
+  }
+}
+
+// Takes a segment into the buffer. One from an earlier epoch was on its way when the interruption
+// came, through no fault of the sender's, so it's dropped without a word.
+pub fn Machine.receive(edit self, delivery: Delivery) -> List<Report> fails Refusal {
+  spec is_paid_for = delivery.epoch == old @epoch and old @credits > 0
+  spec is_next = delivery.number == old @last_cut + old @buffer.size + 1
+  claim if is_paid_for and is_next {
+    succeeds
+      and @buffer == old @buffer + [delivery]
+      and @credits == old @credits - 1
+      and @last_cut == old @last_cut
+      and result is [:ack(ack)]
+      and ack.number == delivery.number
+  } else {
+    identical(self, old self)
+      and if delivery.epoch < old @epoch { succeeds and result.is_empty() } else { fails }
+  }
+
+  if delivery.epoch < @epoch { return [] }
+  if delivery.epoch > @epoch or @credits == 0 { fail :no_credit }
+  if delivery.number != @last_cut + @buffer.size + 1 { fail :out_of_order }
+
+  @credits -= 1
+  @buffer.push(delivery)
+  [:ack(Numbered { number: delivery.number })]
+}
+
+pub fn Machine.under_torch(self) -> Delivery? { @buffer.first() }
+
+// Records that the torch has reached the end of its segment, which makes room for another.
+pub fn Machine.finish_cut(edit self) -> List<Report> {
+  require not @buffer.is_empty()
+  claim @last_cut == old @last_cut + 1 and @buffer == (old @buffer)[1..]
+  claim result.first() is some(:cut(cut)) and cut.number == (old @buffer)[0].number
+  claim @epoch == old @epoch and grants(result[1..], @epoch, @credits - old @credits)
+
+  number = @buffer.remove(0).number
+  @last_cut = number
+  @finished = proof_only(@finished + [number])
+
+  var reports: List<Report> = [:cut(Numbered { number })]
+  if @last_cut + @buffer.size + @credits < segments_in(@job) {
+    @credits += 1
+    reports.push(:credit(Credit { epoch: @epoch, count: 1 }))
+  }
+
+  reports
+}
+
+// Stops the torch, because the sender has gone. If it went on through the buffer, what the sender
+// is told on its return could be out of date.
+pub fn Machine.lose_sender(edit self) {
+  claim not @has_sender and @epoch > old @epoch and @last_cut == old @last_cut
+
+  @has_sender = false
+  @epoch += 1
+  @credits = 0
+  @buffer.clear()
+}

@@ -1,0 +1,49 @@
+import /share/samples { ack, credit, cut, delivery, job_of, started }
+
+const opened: Report = :opened(Opened { sheet: 7 })
+
+// A table with room for two segments, which has been sent the first `sent` of a job.
+fn cutting(segments: Count, sent: Count) -> Machine {
+  var machine = Machine(2, 7)
+  _ = machine.open(Open { job: job_of(segments) })
+  for number in 1..=sent { _ = machine.receive(delivery(0, number)) }
+  machine
+}
+
+test "each cut earns a credit, until the job needs no more" {
+  var machine = Machine(2, 7)
+  expect machine.open(Open { job: job_of(3) }) == [opened, started(0, 0), credit(0, 2)]
+  expect machine.receive(delivery(0, 1)) == [ack(1)]
+  expect machine.receive(delivery(0, 2)) == [ack(2)]
+  expect machine.finish_cut() == [cut(1), credit(0, 1)]
+  expect machine.finish_cut() == [cut(2)]
+  expect machine.receive(delivery(0, 3)) == [ack(3)]
+  expect machine.finish_cut() == [cut(3)]
+  expect machine.receive(delivery(0, 4)) fails :no_credit
+}
+
+test "a segment needs a credit, and has to be the next one" {
+  var full = cutting(5, sent: 2), half_full = cutting(5, sent: 1)
+  expect full.receive(delivery(0, 3)) fails :no_credit
+  expect half_full.receive(delivery(1, 2)) fails :no_credit
+  expect half_full.receive(delivery(0, each(0, 1, 3))) fails :out_of_order
+}
+
+test "a sender that comes back picks up after the last cut, and its old credits are void" {
+  var machine = cutting(5, sent: 2)
+  _ = machine.finish_cut()
+  machine.lose_sender()
+  expect machine.under_torch() is none
+  expect machine.open(Open { job: job_of(5), sheet: 7 }) == [opened, started(1, 1), credit(1, 2)]
+  expect machine.receive(delivery(0, 2)).is_empty()
+  expect machine.receive(delivery(1, 2)) == [ack(2)]
+}
+
+test "the table takes one sender, and only for the sheet's own job" {
+  var machine = cutting(5, sent: 0)
+  expect machine.open(Open { job: job_of(5) }) fails :busy
+  machine.lose_sender()
+  expect machine.open(Open { job: job_of(6) }) fails :other_job
+  expect machine.open(Open { job: Job { id: "flange", segments: 5 } }) fails :other_job
+  expect machine.open(Open { job: job_of(5), sheet: 8 }) fails :other_sheet
+}
