@@ -23,7 +23,7 @@ pub type JobId = Text where 1 <= it.size <= 64 and it.bytes.all(c => c is '0'..=
 pub data Job { id: JobId, segments: Count }
 
 // From a client to the table.
-pub type Request = command(Operate)
+pub type Request = open(Open) | segment(Delivery) | command(Operate)
 
 pub Request is Json { tag = :member("type") }
 
@@ -58,13 +58,14 @@ pub type CreditCount = Int where 1 <= it <= max_buffer_size
 
 pub data Numbered { number: Count }
 
-pub data Status { sheet: SheetId }
+pub data Status { sheet: SheetId, job: Job?, last_cut: Count, buffered: Count, has_sender: Bool }
 
 // The table closes the connection after this.
 pub data Refused { reason: Refusal }
 
 pub table Refusal | message: Str {
   malformed       | "the table didn't understand the message"
+  unexpected      | "the table didn't expect that message"
   no_credit       | "a segment was sent without a credit"
   out_of_order    | "a segment was sent out of order"
   busy            | "another sender is using the table"

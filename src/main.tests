@@ -1,12 +1,15 @@
 // These tests run the real table on a simulated network and clock, and play its clients.
-import server/scenarios { checkpoint, send_sigterm, write_bytes }
+import tasks
+import server/scenarios { checkpoint, close, send_sigterm, wait, write_bytes }
 import /share/frames
-import /share/protocol { Command, Operate, Refusal, Refused, Report, Request }
+import /share/protocol { Command, Count, Epoch, Open, Operate, Refusal, Refused, Report, Request }
+import /share/samples { ack, credit, cut, delivery, job_of, started }
 
 with scenarios
 
+// The table has room for two segments, and takes a second to cut each.
 fn with_table(scene: fn()) {
-  scenarios.run(main, settings: ["--listen", "127.0.0.1:8090"], scene)
+  scenarios.run(main, settings: ["--listen", "127.0.0.1:8090", "--buffer", "2"], scene)
 }
 
 fn reports_in(bytes: [u8]) -> List<Report> {
@@ -23,6 +26,28 @@ fn reports_in(bytes: [u8]) -> List<Report> {
 // Sends bytes on the named connection, which stays open, and returns the reports that answer them.
 fn send_bytes(connection: Str, bytes: [u8]) -> List<Report> {
   reports_in(write_bytes(connection, bytes, 100ms).bytes())
+}
+
+// Returns what has arrived after that much longer.
+fn reports_after(connection: Str, time: Duration) -> List<Report> {
+  wait(time)
+  send_bytes(connection, [])
+}
+
+fn open_frame(segments: Count) -> List<u8> { Request.open(Open { job: job_of(segments) }).frame() }
+
+// Opens a job of five segments, and returns the reports that follow `opened`.
+fn open(connection: Str) -> List<Report> {
+  reports = send_bytes(connection, open_frame(5))
+  expect reports.first() is some(:opened(_))
+  copy reports[1..]
+}
+
+fn deliver(connection: Str, epoch: Epoch, numbers: [Count]) -> List<Report> {
+  send_bytes(
+    connection,
+    numbers.flat_map(number => Request.segment(delivery(epoch, number)).frame()),
+  )
 }
 
 fn command(command: Command) -> Request { :command(Operate { command }) }
@@ -47,11 +72,66 @@ test "a frame that isn't a request is refused, and nothing after it is run" {
   })
 }
 
-test "a shutdown doesn't wait for an idle client" {
+test "a segment is acknowledged when it arrives, and reported again when it has been cut" {
+  with_table(() => {
+    since = checkpoint()
+    expect open("sender") == [started(0, 0), credit(0, 2)]
+    expect deliver("sender", 0, [1, 2]) == [ack(1), ack(2)]
+    expect reports_after("sender", 500ms).is_empty()
+    expect reports_after("sender", 400ms) == [cut(1), credit(0, 1)]
+    expect reports_after("sender", 1s) == [cut(2), credit(0, 1)]
+    expect since.output() == "cut 1: 0,1 -> 50,1\ncut 2: 0,2 -> 50,2\n"
+  })
+}
+
+test "a sender that exceeds its credits is refused, and the torch stops" {
+  with_table(() => {
+    since = checkpoint()
+    _ = open("sender")
+    expect deliver("sender", 0, [1, 2, 3]) == [ack(1), ack(2), refused(:no_credit)]
+    wait(3s)
+    expect since.output() == ""
+  })
+}
+
+test "a segment needs an open job, and a connection opens only one" {
+  with_table(() => {
+    expect deliver("stranger", 0, [1]) == [refused(:unexpected)]
+    _ = open("sender")
+    expect send_bytes("sender", open_frame(5)) == [refused(:unexpected)]
+  })
+}
+
+test "after a dropped connection, a segment that was only acknowledged is asked for again" {
+  with_table(() => {
+    _ = open("first")
+    expect deliver("first", 0, [1, 2]) == [ack(1), ack(2)]
+    wait(1.5s)
+    close("first")
+    wait(3s)
+    expect open("second") == [started(1, 1), credit(1, 2)]
+    expect deliver("second", 0, [2]).is_empty()
+    expect deliver("second", 1, [2]) == [ack(2)]
+  })
+}
+
+test "when several senders open at once, just one gets the table" {
+  with_table(() => {
+    replies =
+      simulate(only: [], () => tasks.map_index(3, i => send_bytes("sender-{i}", open_frame(5))))
+    expect replies.count(reports => reports is [:opened(_), :start(_), :credit(_)]) == 1
+    expect replies.count(reports => reports == [refused(:busy)]) == 2
+  })
+}
+
+test "a shutdown doesn't wait for an idle client, and doesn't count a cut that it interrupts" {
   with_table(() => {
     expect send_bytes("client", command(:status).frame()) is [:status(_)]
+    _ = open("sender")
+    _ = deliver("sender", 0, [1, 2])
     since = checkpoint()
     send_sigterm()
+    expect since.output() == ""
     expect since.exit_codes() == [0]
     expect checkpoint().at - since.at < 1000
   })

@@ -1,8 +1,10 @@
-// Handles one connection.
+// Handles one connection. It may carry an operator's commands, and becomes a sender's once it opens
+// a job.
 import tasks
 import server/listener
 import /share/frames
-import /share/protocol { Refusal, Refused, Report, Request, SheetId, Status }
+import /share/protocol { Open, Refusal, Refused, Report, Request }
+import ./state { LinkId }
 
 pub const options: listener.Options = listener.Options {
   idle_timeout: 5s,
@@ -12,17 +14,44 @@ pub const options: listener.Options = listener.Options {
   limits: tasks.Limits { cpu: :per_slice(10s), memory: 4 << 20 },
 }
 
-pub fn handle_connection(edit connection: listener.Connection, sheet: SheetId) {
-  serve_client(edit connection, sheet) catch Refusal(reason) {
+// However a sender's connection ends, even in a panic, its Link is dropped and the torch stops.
+unique type Link { id: LinkId } cleanup close(id)
+
+fn close(id: LinkId) { state.change(now => now.close(id)) }
+
+pub fn handle_connection(edit connection: listener.Connection) {
+  serve_client(edit connection) catch Refusal(reason) {
     connection.send(Report.refused(Refused { reason }).frame())
   }
 }
 
-fn serve_client(edit connection: listener.Connection, sheet: SheetId) {
+fn serve_client(edit connection: listener.Connection) {
   loop {
     connection.mark_idle()  // A shutdown doesn't wait for a connection that is between requests.
     match read_request(edit connection) {
-      :command(_) => connection.send(Report.status(Status { sheet }).frame())
+      :command(_) => connection.send(Report.status(state.read(now => now.status())).frame())
+      :open(request) => return serve_sender(edit connection, request)
+      :segment(_) => fail Refusal.unexpected
+    }
+  }
+}
+
+fn serve_sender(edit connection: listener.Connection, request: Open) {
+  link = Link { id: state.change(now => now.open(request)) }
+  loop {
+    reports = state.change(now => now.take_outbox())
+    connection.send(reports.flat_map(report => report.frame()))
+    connection.mark_idle()
+    if listener.is_draining() { fail listener.EndReason.draining }
+
+    match take_request(edit connection) {
+      some(:segment(delivery)) => state.change(now => now.receive(delivery))
+      some(:open(_) | :command(_)) => fail Refusal.unexpected
+      none => _ = connection.wait_for_more_input_or(
+        state.changed,
+        forever,
+        () => state.read(now => not now.outbox.is_empty() or not now.is_linked(link.id)),
+      )
     }
   }
 }

@@ -1,0 +1,75 @@
+// The state that the connections and the torch share: the machine, and the reports that it has yet
+// to send. A change runs on a draft, so one that fails or panics leaves it as it was.
+import shared_state { SharedState }
+import tasks
+import /share/protocol { Delivery, Open, Report, Status }
+import ./machine { Machine }
+
+pub shared port Shared = SharedState<State>
+
+// Woken after every change.
+pub const changed = tasks.Notify.new()
+
+// Tells one sender's connection from the next.
+pub type LinkId = Int
+
+pub type State {
+  pub readonly machine: Machine,
+  latest_link: LinkId = 0,
+  pub readonly outbox: List<Report> = [],  // Credits limit how much a sender can make this hold.
+}
+
+pub fn new(take machine: Machine) -> SharedState<State> { shared_state.new(State { machine }) }
+
+pub fn change<R: Owned, E>(apply: pure fn(edit State) -> R fails E uses nothing) -> R {
+  shared_state.change(Shared, (state, tx) => {
+    tx.wake_all(changed)
+    apply(edit state)
+  })
+}
+
+pub fn read<R: Owned>(look: pure fn(State) -> R uses nothing) -> R {
+  shared_state.read(Shared, state => look(state))
+}
+
+// ## For the sender's connection
+
+pub fn State.open(edit self, request: Open) -> LinkId {
+  @outbox = @machine.open(request)
+  @latest_link += 1
+  @latest_link
+}
+
+pub fn State.receive(edit self, delivery: Delivery) { @outbox.append(@machine.receive(delivery)) }
+
+pub fn State.take_outbox(edit self) -> List<Report> { replace(edit @outbox, []) }
+
+pub fn State.is_linked(self, link: LinkId) -> Bool { @machine.has_sender and link == @latest_link }
+
+pub fn State.close(edit self, link: LinkId) {
+  if @is_linked(link) { @machine.lose_sender() }
+}
+
+// ## For the torch
+
+// Returns false if the cut was interrupted before it got this far.
+pub fn State.finish_cut(edit self, cut: Delivery) -> Bool {
+  claim result == (old @machine.under_torch() == cut)
+  claim @machine.last_cut == if result { cut.number } else { old @machine.last_cut }
+
+  if @machine.under_torch() != cut { return false }
+  @outbox.append(@machine.finish_cut())
+  true
+}
+
+// ## For the operator
+
+pub fn State.status(self) -> Status {
+  Status {
+    sheet: @machine.sheet,
+    job: @machine.job,
+    last_cut: @machine.last_cut,
+    buffered: @machine.buffer.size,
+    has_sender: @machine.has_sender,
+  }
+}
