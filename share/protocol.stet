@@ -34,7 +34,7 @@ pub data Open { job: Job, sheet: SheetId? = none }
 pub data Delivery { epoch: Epoch, number: Count, segment: Segment }
 
 pub data Operate { command: Command }
-pub type Command = status
+pub type Command = status | flameout | resume
 
 // From the table to a client.
 pub type Report =
@@ -43,6 +43,7 @@ pub type Report =
   | credit(Credit)
   | ack(Numbered)  // The segment has arrived. It may never reach the torch.
   | cut(Numbered)  // The segment has been fully cut.
+  | flameout(Flameout)
   | status(Status)
   | refused(Refused)
 
@@ -58,7 +59,18 @@ pub type CreditCount = Int where 1 <= it <= max_buffer_size
 
 pub data Numbered { number: Count }
 
-pub data Status { sheet: SheetId, job: Job?, last_cut: Count, buffered: Count, has_sender: Bool }
+// The arc is out, the buffer is gone and all credits are void. A `start` follows when the operator
+// resumes.
+pub data Flameout { last_cut: Count }
+
+pub data Status {
+  sheet: SheetId,
+  job: Job?,
+  last_cut: Count,
+  buffered: Count,
+  has_sender: Bool,
+  is_flamed_out: Bool,
+}
 
 // The table closes the connection after this.
 pub data Refused { reason: Refusal }
@@ -71,6 +83,7 @@ pub table Refusal | message: Str {
   busy            | "another sender is using the table"
   other_job       | "the sheet on the table belongs to another job"
   other_sheet     | "the sheet has been changed, or the table has restarted"
+  not_flamed_out  | "there's no flameout to resume from"
 }
 
 pub fn Request.frame(self) -> List<u8> { frames.wrap(json.encode(self)) }

@@ -1,6 +1,7 @@
 // Short ways for tests to write messages.
 import ./geometry { Millimeters, Point, Segment }
-import ./protocol { Count, Credit, CreditCount, Delivery, Epoch, Job, Numbered, Report, Start }
+import ./protocol { Count, Credit, CreditCount, Delivery, Epoch, Flameout, Job, Numbered }
+import ./protocol { Report, Start }
 
 pub fn job_of(segments: Count) -> Job { Job { id: "bracket", segments } }
 
@@ -21,3 +22,5 @@ pub fn credit(epoch: Epoch, count: CreditCount) -> Report { :credit(Credit { epo
 pub fn ack(number: Count) -> Report { :ack(Numbered { number }) }
 
 pub fn cut(number: Count) -> Report { :cut(Numbered { number }) }
+
+pub fn flameout(last_cut: Count) -> Report { :flameout(Flameout { last_cut }) }

@@ -1,7 +1,7 @@
 // The table's rules: its buffer, its credits and its progress through a job. Nothing here waits.
 // A method that has something to tell the sender returns the reports, in order.
-import /share/protocol { Count, Credit, Delivery, Epoch, Job, Numbered, Open, Opened, Refusal }
-import /share/protocol { Report, SheetId, Start }
+import /share/protocol { Count, Credit, Delivery, Epoch, Flameout, Job, Numbered, Open }
+import /share/protocol { Opened, Refusal, Report, SheetId, Start }
 
 pub type Capacity = Int where 1 <= it <= protocol.max_buffer_size
 
@@ -11,6 +11,7 @@ pub type Machine {
   pub readonly job: Job? = none,
   pub readonly last_cut: Count = 0,
   pub readonly has_sender: Bool = false,
+  pub readonly is_flamed_out: Bool = false,
   pub readonly epoch: Epoch = 0,
   pub readonly credits: Size = 0,                   // Granted in this epoch, and not yet spent.
   pub readonly buffer: List<Delivery> = [],         // The first one is under the torch.
@@ -30,7 +31,16 @@ pub type Machine {
 
   // A table that has stopped holds nothing, and one that's running is never short of credits.
   claim @buffer.size + @credits
-    == if @has_sender { min(@capacity, segments_in(@job) - @last_cut) } else { 0 }
+    == if @has_sender and not @is_flamed_out {
+      min(@capacity, segments_in(@job) - @last_cut)
+    } else {
+      0
+    }
+
+  // Only the operator ends a flameout.
+  claim every method except [resume] {
+    if old @is_flamed_out { @is_flamed_out }
+  }
 
   // An epoch that has ended never comes back.
   claim every method { @epoch >= old @epoch }
@@ -58,12 +68,15 @@ pub fn Machine.open(edit self, request: Open) -> List<Report> fails Refusal {
 
   @job = request.job
   @has_sender = true
-  @credits = min(@capacity, request.job.segments - @last_cut)
+  if not @is_flamed_out { @credits = min(@capacity, request.job.segments - @last_cut) }
   [Report.opened(Opened { sheet: @sheet })] + @announcement()
 }
 
-// What a sender is told when an epoch begins.
+// Tells the sender, if there is one, where things stand at the beginning of an epoch.
 fn Machine.announcement(self) -> List<Report> {
+  if not @has_sender { return [] }
+  if @is_flamed_out { return [:flameout(Flameout { last_cut: @last_cut })] }
+
   var reports: List<Report> = [:start(Start { epoch: @epoch, last_cut: @last_cut })]
   if @credits > 0 {
     reports.push(:credit(Credit { epoch: @epoch, count: @credits }))
@@ -75,6 +88,10 @@ fn Machine.announcement(self) -> List<Report> {
 // The reports give the last segment that was really cut, and exactly the credits that will be
 // honored.
 spec fn is_announced(machine: Machine, reports: [Report]) -> Bool {
+  if machine.is_flamed_out {
+    return reports is [:flameout(flameout)] and flameout.last_cut == machine.last_cut
+  }
+
   reports.first() is some(:start(start))
     and start.last_cut == machine.last_cut
     and start.epoch == machine.epoch
@@ -142,8 +159,29 @@ pub fn Machine.finish_cut(edit self) -> List<Report> {
 pub fn Machine.lose_sender(edit self) {
   claim not @has_sender and @epoch > old @epoch and @last_cut == old @last_cut
 
-  @has_sender = false
-  @epoch += 1
-  @credits = 0
-  @buffer.clear()
+  self = Machine { ..self, has_sender: false, epoch: @epoch + 1, credits: 0, buffer: [] }
+}
+
+// The arc goes out, so the segment under the torch is left unfinished.
+pub fn Machine.flame_out(edit self) -> List<Report> {
+  claim @is_flamed_out and @epoch > old @epoch and @last_cut == old @last_cut
+  claim if @has_sender { is_announced(self, result) } else { result.is_empty() }
+
+  self = Machine { ..self, is_flamed_out: true, epoch: @epoch + 1, credits: 0, buffer: [] }
+  @announcement()
+}
+
+pub fn Machine.resume(edit self) -> List<Report> fails Refusal {
+  claim succeeds == old @is_flamed_out
+  claim not @is_flamed_out and @last_cut == old @last_cut
+  claim if succeeds {
+    if @has_sender { is_announced(self, result) } else { result.is_empty() }
+  }
+
+  claim if fails { identical(self, old self) }
+
+  if not @is_flamed_out { fail :not_flamed_out }
+  @is_flamed_out = false
+  if @has_sender { @credits = min(@capacity, segments_in(@job) - @last_cut) }
+  @announcement()
 }

@@ -1,4 +1,4 @@
-import /share/samples { ack, credit, cut, delivery, job_of, started }
+import /share/samples { ack, credit, cut, delivery, flameout, job_of, started }
 
 const opened: Report = :opened(Opened { sheet: 7 })
 
@@ -46,4 +46,33 @@ test "the table takes one sender, and only for the sheet's own job" {
   expect machine.open(Open { job: job_of(6) }) fails :other_job
   expect machine.open(Open { job: Job { id: "flange", segments: 5 } }) fails :other_job
   expect machine.open(Open { job: job_of(5), sheet: 8 }) fails :other_sheet
+}
+
+test "a flameout discards the buffer, and nothing is taken until the operator resumes" {
+  var machine = cutting(5, sent: 2)
+  _ = machine.finish_cut()
+  expect machine.flame_out() == [flameout(1)]
+  expect machine.under_torch() is none
+  expect machine.receive(delivery(0, 3)).is_empty()
+  expect machine.receive(delivery(1, 2)) fails :no_credit
+
+  expect machine.resume() == [started(1, 1), credit(1, 2)]
+  expect machine.receive(delivery(0, 3)).is_empty()
+  expect machine.receive(delivery(1, 2)) == [ack(2)]
+  expect machine.resume() fails :not_flamed_out
+}
+
+test "reconnecting doesn't end a flameout" {
+  var machine = cutting(5, sent: 2)
+  _ = machine.flame_out()
+  machine.lose_sender()
+  expect machine.open(Open { job: job_of(5) }) == [opened, flameout(0)]
+}
+
+test "the operator can resume while the sender is away" {
+  var machine = cutting(5, sent: 2)
+  _ = machine.flame_out()
+  machine.lose_sender()
+  expect machine.resume().is_empty()
+  expect machine.open(Open { job: job_of(5) }) == [opened, started(2, 0), credit(2, 2)]
 }

@@ -11,15 +11,17 @@ import ./torch
 
 // Simulates a plasma cutting table.
 data Options is cli.Cli {
-  listen: net.Address,      // where senders connect
-  buffer: Capacity = 8,     // how many segments the table can hold
-  speed: torch.Speed = 50,  // how fast it cuts, in millimeters a second
+  listen: net.Address,                     // where senders connect
+  buffer: Capacity = 8,                    // how many segments the table can hold
+  speed: torch.Speed = 50,                 // how fast it cuts, in millimeters a second
+  flameout_at: List<torch.SegmentNumber>,  // lose the arc halfway through this segment, once
 }
 
 // The exit code is 2 for a bad option, and 1 for any other failure.
 fn main() {
   options = cli.read<Options>("table")
   sheet: SheetId = Random.below(protocol.max_number / 2)
+  faults = torch.Faults { flameouts: options.flameout_at }
   with Shared = state.new(Machine(options.buffer, sheet)) {
     has_listened = listener.serve(
       options.listen.host,
@@ -28,7 +30,7 @@ fn main() {
       port => Console.line("listening on {options.listen.line_with_port(port)}"),
       connection => talk.handle_connection(edit connection),
       (_, _) => {},  // The protocol has no message for the end of a connection.
-      background: () => torch.run(options.speed),
+      background: () => torch.run(options.speed, faults),
     )
     if not has_listened { tasks.quit(1) }
   }

@@ -3,13 +3,14 @@ import tasks
 import server/scenarios { checkpoint, close, send_sigterm, wait, write_bytes }
 import /share/frames
 import /share/protocol { Command, Count, Epoch, Open, Operate, Refusal, Refused, Report, Request }
-import /share/samples { ack, credit, cut, delivery, job_of, started }
+import /share/samples { ack, credit, cut, delivery, flameout, job_of, started }
 
 with scenarios
 
 // The table has room for two segments, and takes a second to cut each.
-fn with_table(scene: fn()) {
-  scenarios.run(main, settings: ["--listen", "127.0.0.1:8090", "--buffer", "2"], scene)
+fn with_table(faults: [Str] = [], scene: fn()) {
+  settings: List<Str> = ["--listen", "127.0.0.1:8090", "--buffer", "2"]
+  scenarios.run(main, settings: settings + faults, scene)
 }
 
 fn reports_in(bytes: [u8]) -> List<Report> {
@@ -51,6 +52,8 @@ fn deliver(connection: Str, epoch: Epoch, numbers: [Count]) -> List<Report> {
 }
 
 fn command(command: Command) -> Request { :command(Operate { command }) }
+
+fn operate(order: Command) -> List<Report> { send_bytes("operator", command(order).frame()) }
 
 fn refused(reason: Refusal) -> Report { :refused(Refused { reason }) }
 
@@ -112,6 +115,46 @@ test "after a dropped connection, a segment that was only acknowledged is asked 
     expect open("second") == [started(1, 1), credit(1, 2)]
     expect deliver("second", 0, [2]).is_empty()
     expect deliver("second", 1, [2]) == [ack(2)]
+  })
+}
+
+test "a planned flameout happens once, and the table waits for the operator" {
+  with_table(["--flameout-at", "2"], () => {
+    since = checkpoint()
+    _ = open("sender")
+    expect deliver("sender", 0, [1, 2]) == [ack(1), ack(2)]
+    expect reports_after("sender", 2s) == [cut(1), credit(0, 1), flameout(1)]
+    expect deliver("sender", 0, [3]).is_empty()
+
+    expect operate(:resume) is [:status(status)] and not status.is_flamed_out
+    expect deliver("sender", 1, [2]) == [started(1, 1), credit(1, 2), ack(2)]
+    expect reports_after("sender", 1s) == [cut(2), credit(1, 1)]
+    expect since.output() == "cut 1: 0,1 -> 50,1\nflameout during 2\ncut 2: 0,2 -> 50,2\n"
+  })
+}
+
+test "the operator can put the arc out, and the interrupted cut takes its full time again" {
+  with_table(() => {
+    _ = open("sender")
+    _ = deliver("sender", 0, [1, 2])
+    expect operate(:flameout) is [:status(status)] and status.buffered == 0
+    _ = operate(:resume)
+    expect deliver("sender", 1, [1]) == [flameout(0), started(1, 0), credit(1, 2), ack(1)]
+    expect reports_after("sender", 700ms).is_empty()
+    expect reports_after("sender", 200ms) == [cut(1), credit(1, 1)]
+  })
+}
+
+test "when two operators resume at once, the credits are granted once" {
+  with_table(() => {
+    _ = open("sender")
+    _ = operate(:flameout)
+    replies = simulate(
+      only: [],
+      () => tasks.map(["ann", "bo"], name => send_bytes(name, command(:resume).frame())),
+    )
+    expect replies.count(reports => reports == [refused(:not_flamed_out)]) == 1
+    expect send_bytes("sender", []) == [flameout(0), started(1, 0), credit(1, 2)]
   })
 }
 

@@ -2,7 +2,7 @@
 // to send. A change runs on a draft, so one that fails or panics leaves it as it was.
 import shared_state { SharedState }
 import tasks
-import /share/protocol { Delivery, Open, Report, Status }
+import /share/protocol { Command, Delivery, Open, Report, Status }
 import ./machine { Machine }
 
 pub shared port Shared = SharedState<State>
@@ -16,7 +16,7 @@ pub type LinkId = Int
 pub type State {
   pub readonly machine: Machine,
   latest_link: LinkId = 0,
-  pub readonly outbox: List<Report> = [],  // Credits limit how much a sender can make this hold.
+  pub readonly outbox: List<Report> = [],
 }
 
 pub fn new(take machine: Machine) -> SharedState<State> { shared_state.new(State { machine }) }
@@ -62,14 +62,27 @@ pub fn State.finish_cut(edit self, cut: Delivery) -> Bool {
   true
 }
 
+pub fn State.flame_out(edit self) { @outbox.append(@machine.flame_out()) }
+
 // ## For the operator
 
-pub fn State.status(self) -> Status {
+pub fn State.run(edit self, command: Command) -> Status {
+  match command {
+    :status => {}
+    :flameout => if not @machine.is_flamed_out { @flame_out() }
+    :resume => @outbox.append(@machine.resume())
+  }
+
+  @status()
+}
+
+fn State.status(self) -> Status {
   Status {
     sheet: @machine.sheet,
     job: @machine.job,
     last_cut: @machine.last_cut,
     buffered: @machine.buffer.size,
     has_sender: @machine.has_sender,
+    is_flamed_out: @machine.is_flamed_out,
   }
 }

@@ -29,7 +29,10 @@ fn serve_client(edit connection: listener.Connection) {
   loop {
     connection.mark_idle()  // A shutdown doesn't wait for a connection that is between requests.
     match read_request(edit connection) {
-      :command(_) => connection.send(Report.status(state.read(now => now.status())).frame())
+      :command(operate) => {
+        status = state.change(now => now.run(operate.command))
+        connection.send(Report.status(status).frame())
+      }
       :open(request) => return serve_sender(edit connection, request)
       :segment(_) => fail Refusal.unexpected
     }

@@ -2,20 +2,36 @@
 // finishes, so the table's output is the record of what's in the metal.
 import tasks
 import /share/geometry { Segment }
-import /share/protocol { Delivery }
+import /share/protocol { Count, Delivery }
 import ./state { changed }
 
 // In millimeters a second.
 pub type Speed = Int where it >= 1
 
+pub type SegmentNumber = Int where 1 <= it <= protocol.max_number
+
+// The faults that are still to come. Each names a segment, and happens once.
+pub data Faults { flameouts: List<SegmentNumber> }
+
 // Runs until it's canceled.
-pub fn run(speed: Speed) {
+pub fn run(speed: Speed, take faults: Faults) {
   while changed.wait_for_item(() => state.read(now => now.machine.under_torch())) is :ok(cut) {
-    if not travel(cut, time_to_cut(cut.segment, speed)) { continue }
-    if state.change(now => now.finish_cut(cut)) {
+    time = time_to_cut(cut.segment, speed)
+    if faults.flameouts.any(at => at == cut.number) {
+      if not travel(cut, time / 2) { continue }
+      _ = use_up(edit faults.flameouts, cut.number)
+      state.change(now => now.flame_out())
+      Console.print("flameout during {cut.number}")
+    } else if travel(cut, time) and state.change(now => now.finish_cut(cut)) {
       Console.print("cut {cut.number}: {cut.segment.describe()}")
     }
   }
+}
+
+// Returns false if no such fault was planned for that segment.
+fn use_up(edit planned: List<SegmentNumber>, number: Count) -> Bool {
+  _ = planned.remove(planned.find_where(at => at == number) else return false)
+  true
 }
 
 // Moves along the segment for that long. Returns false if the torch was stopped first.
