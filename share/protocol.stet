@@ -34,7 +34,9 @@ pub data Open { job: Job, sheet: SheetId? = none }
 pub data Delivery { epoch: Epoch, number: Count, segment: Segment }
 
 pub data Operate { command: Command }
-pub type Command = status | flameout | resume
+
+// `new_sheet` refuses to take off a sheet whose job is unfinished, and `scrap` doesn't.
+pub type Command = status | flameout | resume | new_sheet | scrap
 
 // From the table to a client.
 pub type Report =
@@ -80,10 +82,11 @@ pub table Refusal | message: Str {
   unexpected      | "the table didn't expect that message"
   no_credit       | "a segment was sent without a credit"
   out_of_order    | "a segment was sent out of order"
-  busy            | "another sender is using the table"
+  busy            | "a sender is using the table"
   other_job       | "the sheet on the table belongs to another job"
   other_sheet     | "the sheet has been changed, or the table has restarted"
   not_flamed_out  | "there's no flameout to resume from"
+  unfinished      | "the job on this sheet isn't finished"
 }
 
 pub fn Request.frame(self) -> List<u8> { frames.wrap(json.encode(self)) }

@@ -42,6 +42,14 @@ pub type Machine {
     if old @is_flamed_out { @is_flamed_out }
   }
 
+  // A sheet keeps its job and its cuts, and one that has been taken off never comes back.
+  claim every method {
+    @sheet > old @sheet
+      or (@sheet == old @sheet
+        and @last_cut >= old @last_cut
+        and (old @job is none or @job == old @job))
+  }
+
   // An epoch that has ended never comes back.
   claim every method { @epoch >= old @epoch }
 
@@ -184,4 +192,15 @@ pub fn Machine.resume(edit self) -> List<Report> fails Refusal {
   @is_flamed_out = false
   if @has_sender { @credits = min(@capacity, segments_in(@job) - @last_cut) }
   @announcement()
+}
+
+// Puts a blank sheet on the table. Nothing else forgets a job, so sending a finished one again
+// can't cut the same metal twice.
+pub fn Machine.change_sheet(edit self, may_scrap: Bool) fails Refusal {
+  claim succeeds == (not old @has_sender and (may_scrap or old @last_cut == segments_in(old @job)))
+  claim if succeeds { @sheet != old @sheet and @job is none } else { identical(self, old self) }
+
+  if @has_sender { fail :busy }
+  if @last_cut < segments_in(@job) and not may_scrap { fail :unfinished }
+  self = Machine { ..self, sheet: @sheet + 1, job: none, last_cut: 0, finished: proof_only([]) }
 }

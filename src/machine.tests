@@ -76,3 +76,15 @@ test "the operator can resume while the sender is away" {
   expect machine.resume().is_empty()
   expect machine.open(Open { job: job_of(5) }) == [opened, started(2, 0), credit(2, 2)]
 }
+
+test "a finished job stays finished until the sheet is changed" {
+  var machine = cutting(1, sent: 1)
+  _ = machine.finish_cut()
+  machine.lose_sender()
+  expect machine.open(Open { job: job_of(1) }) == [opened, started(1, 1)]
+  machine.lose_sender()
+
+  machine.change_sheet(may_scrap: false)
+  expect machine.open(Open { job: job_of(1), sheet: 7 }) fails :other_sheet
+  expect machine.open(Open { job: job_of(1) })[1..] == [started(2, 0), credit(2, 1)]
+}

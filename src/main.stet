@@ -20,6 +20,8 @@ data Options is cli.Cli {
 // The exit code is 2 for a bad option, and 1 for any other failure.
 fn main() {
   options = cli.read<Options>("table")
+
+  // Sheets count up from a random number, so that a sender can tell when the table has restarted.
   sheet: SheetId = Random.below(protocol.max_number / 2)
   faults = torch.Faults { flameouts: options.flameout_at }
   with Shared = state.new(Machine(options.buffer, sheet)) {

@@ -158,6 +158,17 @@ test "when two operators resume at once, the credits are granted once" {
   })
 }
 
+test "a sheet can't be changed under a sender, and an unfinished one has to be scrapped" {
+  with_table(() => {
+    _ = open("sender")
+    expect send_bytes("ann", command(:scrap).frame()) == [refused(:busy)]
+    close("sender")
+    expect send_bytes("bo", command(:new_sheet).frame()) == [refused(:unfinished)]
+    expect operate(:scrap) is [:status(status)] and status.job is none
+    expect send_bytes("other", open_frame(3)) is [:opened(_), :start(_), :credit(_)]
+  })
+}
+
 test "when several senders open at once, just one gets the table" {
   with_table(() => {
     replies =

@@ -71,6 +71,8 @@ pub fn State.run(edit self, command: Command) -> Status {
     :status => {}
     :flameout => if not @machine.is_flamed_out { @flame_out() }
     :resume => @outbox.append(@machine.resume())
+    :new_sheet => @machine.change_sheet(may_scrap: false)
+    :scrap => @machine.change_sheet(may_scrap: true)
   }
 
   @status()
