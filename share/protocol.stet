@@ -18,12 +18,17 @@ pub type Epoch = Int where 0 <= it <= max_number
 
 pub const max_buffer_size = 256
 
+// The table pings a sender this often, and the sender answers each with a pong. Either takes the
+// connection for dead once the other has been silent for `silence_limit`.
+pub const ping_interval = 1s
+pub const silence_limit = 5s
+
 pub type JobId = Text where 1 <= it.size <= 64 and it.bytes.all(c => c is '0'..='9' | 'a'..='z')
 
 pub data Job { id: JobId, segments: Count }
 
 // From a client to the table.
-pub type Request = open(Open) | segment(Delivery) | command(Operate)
+pub type Request = open(Open) | segment(Delivery) | pong | command(Operate)
 
 pub Request is Json { tag = :member("type") }
 
@@ -46,6 +51,7 @@ pub type Report =
   | ack(Numbered)  // The segment has arrived. It may never reach the torch.
   | cut(Numbered)  // The segment has been fully cut.
   | flameout(Flameout)
+  | ping
   | status(Status)
   | refused(Refused)
 

@@ -15,6 +15,7 @@ data Options is cli.Cli {
   buffer: Capacity = 8,                    // how many segments the table can hold
   speed: torch.Speed = 50,                 // how fast it cuts, in millimeters a second
   flameout_at: List<torch.SegmentNumber>,  // lose the arc halfway through this segment, once
+  drop_at: List<torch.SegmentNumber>,      // cut this segment, then hang up unreported, once
 }
 
 // The exit code is 2 for a bad option, and 1 for any other failure.
@@ -23,7 +24,7 @@ fn main() {
 
   // Sheets count up from a random number, so that a sender can tell when the table has restarted.
   sheet: SheetId = Random.below(protocol.max_number / 2)
-  faults = torch.Faults { flameouts: options.flameout_at }
+  faults = torch.Faults { flameouts: options.flameout_at, drops: options.drop_at }
   with Shared = state.new(Machine(options.buffer, sheet)) {
     has_listened = listener.serve(
       options.listen.host,

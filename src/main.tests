@@ -1,6 +1,6 @@
 // These tests run the real table on a simulated network and clock, and play its clients.
 import tasks
-import server/scenarios { checkpoint, close, send_sigterm, wait, write_bytes }
+import server/scenarios { checkpoint, close, send_sigterm, wait, write_bytes, write_bytes_until }
 import /share/frames
 import /share/protocol { Command, Count, Epoch, Open, Operate, Refusal, Refused, Report, Request }
 import /share/samples { ack, credit, cut, delivery, flameout, job_of, started }
@@ -24,9 +24,10 @@ fn reports_in(bytes: [u8]) -> List<Report> {
   reports
 }
 
-// Sends bytes on the named connection, which stays open, and returns the reports that answer them.
+// Sends bytes on the named connection, which stays open, and returns the reports that answer them,
+// apart from pings.
 fn send_bytes(connection: Str, bytes: [u8]) -> List<Report> {
-  reports_in(write_bytes(connection, bytes, 100ms).bytes())
+  reports_in(write_bytes(connection, bytes, 100ms).bytes()).filter(report => report is not :ping)
 }
 
 // Returns what has arrived after that much longer.
@@ -166,6 +167,33 @@ test "a sheet can't be changed under a sender, and an unfinished one has to be s
     expect send_bytes("bo", command(:new_sheet).frame()) == [refused(:unfinished)]
     expect operate(:scrap) is [:status(status)] and status.job is none
     expect send_bytes("other", open_frame(3)) is [:opened(_), :start(_), :credit(_)]
+  })
+}
+
+test "a planned drop loses the report of a cut, which the sender learns of on its return" {
+  with_table(["--drop-at", "1"], () => {
+    _ = open("first")
+    expect deliver("first", 0, [1, 2]) == [ack(1), ack(2)]
+    reply = write_bytes_until("first", [], 3s, _ => false)
+    expect reply.is_closed() and not reports_in(reply.bytes()).has(cut(1))
+    expect open("second") == [started(1, 1), credit(1, 2)]
+  })
+}
+
+test "a sender keeps the table while it answers pings, and loses it after five silent seconds" {
+  with_table(() => {
+    _ = open("sender")
+    for _ in 0..8 {
+      expect reports_in(write_bytes("sender", [], 1s).bytes()) == [:ping]
+      expect send_bytes("sender", Request.pong.frame()).is_empty()
+    }
+
+    // Part of a frame doesn't count as an answer.
+    _ = send_bytes("sender", Request.pong.frame()[..each(0, 3)])
+    wait(4s)
+    expect send_bytes("early", open_frame(5)) == [refused(:busy)]
+    wait(1s)
+    expect open("late") == [started(1, 0), credit(1, 2)]
   })
 }
 

@@ -13,6 +13,9 @@ pub const changed = tasks.Notify.new()
 // Tells one sender's connection from the next.
 pub type LinkId = Int
 
+// The table has let go of this connection, and may have another sender by now.
+pub data Dropped {}
+
 pub type State {
   pub readonly machine: Machine,
   latest_link: LinkId = 0,
@@ -40,15 +43,25 @@ pub fn State.open(edit self, request: Open) -> LinkId {
   @latest_link
 }
 
-pub fn State.receive(edit self, delivery: Delivery) { @outbox.append(@machine.receive(delivery)) }
+pub fn State.receive(edit self, link: LinkId, delivery: Delivery) {
+  if not @is_linked(link) { fail Dropped {} }
+  @outbox.append(@machine.receive(delivery))
+}
 
-pub fn State.take_outbox(edit self) -> List<Report> { replace(edit @outbox, []) }
+pub fn State.take_outbox(edit self, link: LinkId) -> List<Report> {
+  if not @is_linked(link) { fail Dropped {} }
+  replace(edit @outbox, [])
+}
 
-pub fn State.is_linked(self, link: LinkId) -> Bool { @machine.has_sender and link == @latest_link }
+pub fn State.has_news_for(self, link: LinkId) -> Bool {
+  not @outbox.is_empty() or not @is_linked(link)
+}
 
 pub fn State.close(edit self, link: LinkId) {
-  if @is_linked(link) { @machine.lose_sender() }
+  if @is_linked(link) { @drop_sender() }
 }
+
+fn State.is_linked(self, link: LinkId) -> Bool { @machine.has_sender and link == @latest_link }
 
 // ## For the torch
 
@@ -63,6 +76,12 @@ pub fn State.finish_cut(edit self, cut: Delivery) -> Bool {
 }
 
 pub fn State.flame_out(edit self) { @outbox.append(@machine.flame_out()) }
+
+// Whatever the sender had yet to be told is lost.
+pub fn State.drop_sender(edit self) {
+  @machine.lose_sender()
+  @outbox.clear()
+}
 
 // ## For the operator
 

@@ -3,12 +3,13 @@
 import tasks
 import server/listener
 import /share/frames
-import /share/protocol { Open, Refusal, Refused, Report, Request }
-import ./state { LinkId }
+import /share/protocol { Open, Refusal, Refused, Report, Request, ping_interval, silence_limit }
+import ./state { Dropped, LinkId }
 
 pub const options: listener.Options = listener.Options {
-  idle_timeout: 5s,
-  request_read_timeout: 5s,
+  idle_timeout: silence_limit,
+  request_read_timeout: silence_limit,
+  write_timeout: silence_limit,
   shutdown_timeout: 4s,
   files_per_connection: 0,
   limits: tasks.Limits { cpu: :per_slice(10s), memory: 4 << 20 },
@@ -20,8 +21,12 @@ unique type Link { id: LinkId } cleanup close(id)
 fn close(id: LinkId) { state.change(now => now.close(id)) }
 
 pub fn handle_connection(edit connection: listener.Connection) {
-  serve_client(edit connection) catch Refusal(reason) {
-    connection.send(Report.refused(Refused { reason }).frame())
+  serve_client(edit connection) catch e {
+    match e {
+      Refusal(reason) => connection.send(Report.refused(Refused { reason }).frame())
+      Dropped(_) => fail listener.EndReason.aborted
+      listener.EndReason(reason) => fail reason
+    }
   }
 }
 
@@ -34,28 +39,45 @@ fn serve_client(edit connection: listener.Connection) {
         connection.send(Report.status(status).frame())
       }
       :open(request) => return serve_sender(edit connection, request)
-      :segment(_) => fail Refusal.unexpected
+      :segment(_) | :pong => fail Refusal.unexpected
     }
   }
 }
 
 fn serve_sender(edit connection: listener.Connection, request: Open) {
   link = Link { id: state.change(now => now.open(request)) }
+  var last_heard = Clock.monotonic(), last_ping = Clock.monotonic()
   loop {
-    reports = state.change(now => now.take_outbox())
+    var reports = state.change(now => now.take_outbox(link.id))
+    if Clock.monotonic() >= last_ping + ping_interval {
+      reports.push(:ping)
+      last_ping = Clock.monotonic()
+    }
+
     connection.send(reports.flat_map(report => report.frame()))
     connection.mark_idle()
     if listener.is_draining() { fail listener.EndReason.draining }
 
-    match take_request(edit connection) {
-      some(:segment(delivery)) => state.change(now => now.receive(delivery))
-      some(:open(_) | :command(_)) => fail Refusal.unexpected
-      none => _ = connection.wait_for_more_input_or(
+    if take_request(edit connection) is some(next) {
+      last_heard = Clock.monotonic()
+      handle_sender_request(link.id, next)
+    } else if Clock.monotonic() >= last_heard + silence_limit {
+      fail listener.EndReason.idle
+    } else {
+      _ = connection.wait_for_more_input_or(
         state.changed,
-        forever,
-        () => state.read(now => not now.outbox.is_empty() or not now.is_linked(link.id)),
+        min(last_ping + ping_interval, last_heard + silence_limit) - Clock.monotonic(),
+        () => state.read(now => now.has_news_for(link.id)),
       )
     }
+  }
+}
+
+fn handle_sender_request(link: LinkId, request: Request) {
+  match request {
+    :segment(delivery) => state.change(now => now.receive(link, delivery))
+    :pong => {}
+    :open(_) | :command(_) => fail Refusal.unexpected
   }
 }
 

@@ -11,7 +11,7 @@ pub type Speed = Int where it >= 1
 pub type SegmentNumber = Int where 1 <= it <= protocol.max_number
 
 // The faults that are still to come. Each names a segment, and happens once.
-pub data Faults { flameouts: List<SegmentNumber> }
+pub data Faults { flameouts: List<SegmentNumber>, drops: List<SegmentNumber> }
 
 // Runs until it's canceled.
 pub fn run(speed: Speed, take faults: Faults) {
@@ -24,6 +24,12 @@ pub fn run(speed: Speed, take faults: Faults) {
       Console.print("flameout during {cut.number}")
     } else if travel(cut, time) and state.change(now => now.finish_cut(cut)) {
       Console.print("cut {cut.number}: {cut.segment.describe()}")
+
+      // Nothing has waited since the cut, so the sender is dropped before it hears of it.
+      if use_up(edit faults.drops, cut.number) {
+        state.change(now => now.drop_sender())
+        Console.print("connection dropped after {cut.number}")
+      }
     }
   }
 }
