@@ -1,0 +1,36 @@
+fn described(text: Str) -> List<Text> { parse(text).map(segment => segment.describe()) }
+
+fn job_in(text: Str) -> Job { identify(parse(text)) }
+
+test "each cut starts where the last step ended" {
+  expect described("# A plate\nmove 0 0\ncut 10 0\n\n  cut\t10 -2.5 # down\nmove 5 5\ncut 6 5.001")
+    == ["0,0 -> 10,0", "10,0 -> 10,-2.5", "5,5 -> 6,5.001"]
+}
+
+test "a file from Windows reads the same" {
+  expect described("\u{feff}move 0 0\r\ncut 1 2\r\n") == ["0,0 -> 1,2"]
+}
+
+test "a mistake is reported with its line" {
+  expect parse("cut 1 1") fails :bad_line(1, :no_start)
+  expect parse("move 0 0\n\n{each("cut 1", "cut 1 2 3", "arc 1 2")}") fails :bad_line(
+    3,
+    :not_a_step,
+  )
+  expect parse(
+    "move 0 0\ncut 1 {each("x", "1,5", "0.0001", "100000.001", "-100001")}"
+  ) fails :bad_line(2, :bad_number)
+  expect parse(each("", "# nothing\n", "move 1 1")) fails :no_cuts
+}
+
+test "any segments can be written to a file and read back" (first: Segment, rest: List<Segment>) {
+  segments: List<Segment> = [first] + rest
+  lines = segments.map(it => "move {it.from.x} {it.from.y}\ncut {it.to.x} {it.to.y}\n")
+  expect parse(lines.join("")) == segments
+}
+
+test "a job's identity follows its segments, and not how they're written" {
+  job = job_in("move 0 0\ncut 1 2")
+  expect job == job_in("# v2\nmove 9 9\nmove 0 0\ncut 1.0 2.000\n")
+  expect job != job_in(each("move 0 0\ncut 2 1", "move 1 2\ncut 0 0", "move 0 0.001\ncut 1 2"))
+}
