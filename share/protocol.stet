@@ -83,7 +83,7 @@ pub data Status {
 // The table closes the connection after this.
 pub data Refused { reason: Refusal }
 
-pub table Refusal | message: Str {
+pub table Refusal | message: LogLine {
   malformed       | "the table didn't understand the message"
   unexpected      | "the table didn't expect that message"
   no_credit       | "a segment was sent without a credit"

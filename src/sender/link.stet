@@ -1,0 +1,50 @@
+// A client's connection to the table.
+import net
+import settings
+import tasks
+import server/listener
+import /share/frames
+import /share/protocol { Refusal, Report, Request, silence_limit }
+
+pub type Error = unreachable | lost | refused(Refusal) | nonsense
+
+pub Error is Shown {
+  fn text(self) -> LogLine {
+    match self {
+      :unreachable => "can't reach the table"
+      :lost => "lost the connection to the table"
+      :refused(reason) => reason.message
+      :nonsense => "the table sent a report that makes no sense"
+    }
+  }
+}
+
+// Dropping it closes the connection.
+pub unique type Link { socket: net.Conn, connection: listener.Connection }
+
+pub fn connect(address: settings.Peer) -> Link fails Error {
+  socket = tasks.limit_waits(silence_limit, () => net.connect(address.host, address.port)) catch _ {
+    fail :unreachable
+  }
+
+  connection = listener.wrap_outgoing(socket.id(), silence_limit)
+  Link { socket, connection }
+}
+
+pub fn Link.send(edit self, request: Request) fails Error {
+  @connection.send(request.frame()) catch _ { fail :lost }
+}
+
+// Waits for the next report. A refusal is a failure.
+pub fn Link.receive(edit self) -> Report fails Error {
+  loop {
+    if (frames.first_body(@connection.buffered()) catch _ { fail :nonsense }) is some(body) {
+      report = Report.parse(body) else fail :nonsense
+      @connection.skip(frames.header_size + body.size)
+      if report is :refused(refused) { fail :refused(refused.reason) }
+      return report
+    }
+
+    @connection.fill_buffer() catch _ { fail :lost }
+  }
+}

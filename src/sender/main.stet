@@ -1,0 +1,39 @@
+// The operator's side of the plasma table.
+import cli
+import io
+import settings
+import /share/protocol
+import ./link
+import ./operator
+
+// Sends jobs and commands to a plasma table.
+data Options {
+  address: settings.Peer,  // where the table listens
+  command: Command,
+}
+
+type Command =
+  | status     // show what the table is doing
+  | resume     // carry on after a flameout
+  | flameout   // put the arc out, as a drill
+  | new_sheet  // put a blank sheet on the table, once its job is finished
+  | scrap      // put a blank sheet on the table, giving up an unfinished job
+
+Options is cli.Cli { address as "--table HOST:PORT", command as "COMMAND" }
+
+// The exit code is 2 for a bad option, and 1 for any other failure.
+fn main() -> u8 {
+  Options { address, command } = cli.read<Options>("sender") catch e { return cli.report(e) }
+  match command {
+    :status => operate(address, :status)
+    :resume => operate(address, :resume)
+    :flameout => operate(address, :flameout)
+    :new_sheet => operate(address, :new_sheet)
+    :scrap => operate(address, :scrap)
+  }
+}
+
+fn operate(address: settings.Peer, command: protocol.Command) -> u8 {
+  operator.run(address, command) catch e { return io.report(1, "sender: {e}") }
+  0
+}
