@@ -6,3 +6,4 @@ limits src/main.stet
 
 limits src/sender/main.stet
   may connect to $--table
+  may read args

@@ -1,9 +1,20 @@
 // These tests run the real table and the real sender together, on simulated machines.
-import server/scenarios { CommandResult, host, kill }
+import server/scenarios { CommandResult, HostProcess, Checkpoint, checkpoint, host, kill, wait }
 import ./main as simulator
 import ./sender/main as sender
 
 with scenarios
+
+// Five segments, each of which takes a second.
+const steps = "move 0 0\ncut 50 0\ncut 50 50\ncut 100 50\nmove 0 100\ncut 30 140\ncut 30 190\n"
+
+const each_cut_once: List<Text> = [
+  "cut 1: 0,0 -> 50,0",
+  "cut 2: 50,0 -> 50,50",
+  "cut 3: 50,50 -> 100,50",
+  "cut 4: 0,100 -> 30,140",
+  "cut 5: 30,140 -> 30,190",
+]
 
 // The table has room for three segments.
 fn with_shop(faults: [Str] = [], scene: fn()) {
@@ -12,12 +23,28 @@ fn with_shop(faults: [Str] = [], scene: fn()) {
     simulator.main,
     settings: settings + faults,
     other_programs: _ => sender.main(),
-    scene,
+    () => {
+      host("desk").write_file("steps.cut", steps)
+      scene()
+    },
   )
 }
 
 fn run(command: Str) -> CommandResult {
   host("desk").run_command("--table server:8090 {command}", program: "sender")
+}
+
+fn start_sending() -> HostProcess {
+  host("desk").start_command("--table server:8090 send steps.cut", program: "sender")
+}
+
+// What the torch has cut, by the table's own record.
+fn cuts_since(since: Checkpoint) -> List<Text> {
+  since.output().lines().filter_map(line => if line.starts_with("cut ") and line.contains("->") {
+    Text(line)
+  } else {
+    none
+  })
 }
 
 fn printed(line: Str) -> CommandResult { CommandResult { exit_code: 0, stdout: "{line}\n" } }
@@ -36,5 +63,69 @@ test "each of the operator's commands shows how the table stands" {
 
     kill()
     expect run("status") == failed("can't reach the table")
+  })
+}
+
+test "a job is cut once, and again only on a new sheet" {
+  with_shop(() => {
+    since = checkpoint()
+    expect run("send steps.cut").stdout.ends_with("cut 5 of 5\ndone: 5 of 5 cut\n")
+    expect run("send steps.cut")
+      == printed("this sheet has no segments left to cut\ndone: 5 of 5 cut")
+    expect cuts_since(since) == each_cut_once
+
+    expect run("new-sheet") == printed("idle; blank sheet")
+    expect run("send steps.cut").exit_code == 0
+    expect cuts_since(since) == each_cut_once + each_cut_once
+  })
+}
+
+test "after a flameout, the sender waits for the operator and picks up after the last cut" {
+  with_shop(["--flameout-at", "3"], () => {
+    since = checkpoint()
+    job = start_sending()
+    wait(1m)
+    expect run("status") == printed("flamed out; 2 of 5 cut, 0 in the buffer")
+    expect run("resume").exit_code == 0
+    expect job.wait_for_exit(10s) == 0
+    expect cuts_since(since) == each_cut_once
+    expect job.stdout().lines() == [
+      "starting at segment 1 of 5",
+      "cut 1 of 5",
+      "cut 2 of 5",
+      "flameout with 2 of 5 cut; waiting for `resume`",
+      "starting at segment 3 of 5",
+      "cut 3 of 5",
+      "cut 4 of 5",
+      "cut 5 of 5",
+      "done: 5 of 5 cut",
+    ]
+  })
+}
+
+test "a sender that's started again picks up its own job, but not an edited one" {
+  with_shop(() => {
+    since = checkpoint()
+    job = start_sending()
+    wait(2.5s)
+    job.signal(:kill)
+
+    host("desk").write_file("edited.cut", steps.replace("190", "191"))
+    expect run("send edited.cut") == failed("the sheet on the table belongs to another job")
+    expect run("send steps.cut").stdout.starts_with("starting at segment 3 of 5\n")
+    expect cuts_since(since) == each_cut_once
+  })
+}
+
+test "nothing is cut from a file with a mistake in it" {
+  with_shop(() => {
+    host("desk").write_file("bad.cut", "{steps}cut 5\n")
+    expect run("send bad.cut") == CommandResult {
+      exit_code: 2,
+      stderr: "sender: bad.cut: line 8: expected `move X Y` or `cut X Y`\n",
+    }
+
+    expect run("send missing.cut").exit_code == 2
+    expect run("status") == printed("idle; blank sheet")
   })
 }

@@ -5,6 +5,8 @@ import settings
 import /share/protocol
 import ./link
 import ./operator
+import ./path
+import ./sending
 
 // Sends jobs and commands to a plasma table.
 data Options {
@@ -13,24 +15,33 @@ data Options {
 }
 
 type Command =
-  | status     // show what the table is doing
-  | resume     // carry on after a flameout
-  | flameout   // put the arc out, as a drill
-  | new_sheet  // put a blank sheet on the table, once its job is finished
-  | scrap      // put a blank sheet on the table, giving up an unfinished job
+  | send(file: cli.File)  // cut a job, or what is left of it
+  | status                // show what the table is doing
+  | resume                // carry on after a flameout
+  | flameout              // put the arc out, as a drill
+  | new_sheet             // put a blank sheet on the table, once its job is finished
+  | scrap                 // put a blank sheet on the table, giving up an unfinished job
 
 Options is cli.Cli { address as "--table HOST:PORT", command as "COMMAND" }
 
-// The exit code is 2 for a bad option, and 1 for any other failure.
+// The exit code is 2 for a bad option or job file, and 1 for any other failure.
 fn main() -> u8 {
   Options { address, command } = cli.read<Options>("sender") catch e { return cli.report(e) }
   match command {
+    :send(file) => send(address, file)
     :status => operate(address, :status)
     :resume => operate(address, :resume)
     :flameout => operate(address, :flameout)
     :new_sheet => operate(address, :new_sheet)
     :scrap => operate(address, :scrap)
   }
+}
+
+fn send(address: settings.Peer, file: cli.File) -> u8 {
+  text = io.read_text(file.path()) catch e { return io.report(2, "sender: {e}") }
+  segments = path.parse(text) catch e { return io.report(2, "sender: {file}: {e}") }
+  sending.send_job(address, segments) catch e { return io.report(1, "sender: {e}") }
+  0
 }
 
 fn operate(address: settings.Peer, command: protocol.Command) -> u8 {
