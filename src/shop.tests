@@ -1,5 +1,7 @@
 // These tests run the real table and the real sender together, on simulated machines.
+import tasks
 import server/scenarios { CommandResult, HostProcess, Checkpoint, checkpoint, host, kill, wait }
+import server/scenarios { heal_network, partition, start }
 import ./main as simulator
 import ./sender/main as sender
 
@@ -39,12 +41,10 @@ fn start_sending() -> HostProcess {
 }
 
 // What the torch has cut, by the table's own record.
-fn cuts_since(since: Checkpoint) -> List<Text> {
-  since.output().lines().filter_map(line => if line.starts_with("cut ") and line.contains("->") {
-    Text(line)
-  } else {
-    none
-  })
+fn cuts_since(since: Checkpoint) -> List<Text> { cuts_in(since.output()) }
+
+fn cuts_in(output: Str) -> List<Text> {
+  output.lines().filter(line => line.contains(" -> ")).map(line => Text(line))
 }
 
 fn printed(line: Str) -> CommandResult { CommandResult { exit_code: 0, stdout: "{line}\n" } }
@@ -127,5 +127,89 @@ test "nothing is cut from a file with a mistake in it" {
 
     expect run("send missing.cut").exit_code == 2
     expect run("status") == printed("idle; blank sheet")
+  })
+}
+
+test "a cut whose report is lost with the connection isn't repeated, even the last" {
+  with_shop(["--drop-at", "{each(1..=5)}"], () => {
+    since = checkpoint()
+    result = run("send steps.cut")
+    expect result.exit_code == 0
+    expect result.stderr == "lost the connection to the table; trying again\n"
+    expect cuts_since(since) == each_cut_once
+  })
+}
+
+test "a flameout during a network outage still waits for the operator" {
+  with_shop(["--flameout-at", "2"], () => {
+    since = checkpoint()
+    job = start_sending()
+    wait(500ms)
+    partition([host("desk")])
+    wait(20s)
+    heal_network()
+    wait(20s)
+    expect job.stdout().ends_with("flameout with 1 of 5 cut; waiting for `resume`\n")
+    expect cuts_since(since) == each_cut_once[..1]
+
+    expect run("resume").exit_code == 0
+    expect job.wait_for_exit(10s) == 0
+    expect cuts_since(since) == each_cut_once
+  })
+}
+
+test "a sender stops if the table comes back with another sheet" {
+  with_shop(() => {
+    job = start_sending()
+    wait(2.5s)
+    kill()
+    start([])
+    expect job.wait_for_exit(10s) == 1
+    expect job.stderr()
+      .ends_with("sender: the sheet has been changed, or the table has restarted\n")
+    expect run("status") == printed("idle; blank sheet")
+  })
+}
+
+test "a sender gives up on a table that stays away" {
+  with_shop(() => {
+    kill()
+    since = checkpoint()
+    expect run("send steps.cut --retry-for 10s") == CommandResult {
+      exit_code: 1,
+      stderr: "can't reach the table; trying again\nsender: can't reach the table\n",
+    }
+
+    expect 10_000 <= checkpoint().at - since.at <= 12_000
+  })
+}
+
+test "two senders of one job at once cut it once between them" {
+  with_shop(["--drop-at", "2"], () => {
+    since = checkpoint()
+    results = simulate(only: [], () => tasks.map_index(2, _ => run("send steps.cut")))
+    expect results.all(result => result.exit_code == 0)
+    expect cuts_since(since) == each_cut_once
+  })
+}
+
+test "whatever fails, no segment is skipped or cut twice in one sheet" {
+  with_shop(["--drop-at", "1"], () => {
+    since = checkpoint()
+    simulate(() => {
+      _ = start_sending()
+      wait(2.5s)
+      _ = run("flameout")
+      _ = run("resume")
+      wait(4s)
+    })
+
+    _ = run("resume")  // The first one may have been lost.
+    expect run("send steps.cut").exit_code == 0
+
+    // A table that was killed starts again with a blank sheet.
+    sheets = since.output().split_text("listening on").map(output => cuts_in(output))
+    expect sheets.all(cuts => cuts == each_cut_once.first_items(cuts.size))
+    expect sheets.last() == each_cut_once
   })
 }

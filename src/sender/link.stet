@@ -19,6 +19,10 @@ pub Error is Shown {
   }
 }
 
+// Whether trying again could help. The table is busy until it notices that a connection is dead,
+// and that one may be this sender's own.
+pub fn Error.may_pass(self) -> Bool { self is :unreachable | :lost | :refused(:busy) }
+
 // Dropping it closes the connection.
 pub unique type Link { socket: net.Conn, connection: listener.Connection }
 

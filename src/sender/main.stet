@@ -15,20 +15,25 @@ data Options {
 }
 
 type Command =
-  | send(file: cli.File)  // cut a job, or what is left of it
-  | status                // show what the table is doing
-  | resume                // carry on after a flameout
-  | flameout              // put the arc out, as a drill
-  | new_sheet             // put a blank sheet on the table, once its job is finished
-  | scrap                 // put a blank sheet on the table, giving up an unfinished job
+  | send(file: cli.File, Send)  // cut a job, or what is left of it
+  | status                      // show what the table is doing
+  | resume                      // carry on after a flameout
+  | flameout                    // put the arc out, as a drill
+  | new_sheet                   // put a blank sheet on the table, once its job is finished
+  | scrap                       // put a blank sheet on the table, giving up an unfinished job
 
+data Send {
+  retry_for: Duration = 1m,  // how long to keep trying when the table is away or busy
+}
+
+Send is cli.Cli
 Options is cli.Cli { address as "--table HOST:PORT", command as "COMMAND" }
 
 // The exit code is 2 for a bad option or job file, and 1 for any other failure.
 fn main() -> u8 {
   Options { address, command } = cli.read<Options>("sender") catch e { return cli.report(e) }
   match command {
-    :send(file) => send(address, file)
+    :send(file, options) => send(address, file, options.retry_for)
     :status => operate(address, :status)
     :resume => operate(address, :resume)
     :flameout => operate(address, :flameout)
@@ -37,10 +42,10 @@ fn main() -> u8 {
   }
 }
 
-fn send(address: settings.Peer, file: cli.File) -> u8 {
+fn send(address: settings.Peer, file: cli.File, retry_for: Duration) -> u8 {
   text = io.read_text(file.path()) catch e { return io.report(2, "sender: {e}") }
   segments = path.parse(text) catch e { return io.report(2, "sender: {file}: {e}") }
-  sending.send_job(address, segments) catch e { return io.report(1, "sender: {e}") }
+  sending.send_job(address, segments, retry_for) catch e { return io.report(1, "sender: {e}") }
   0
 }
 
