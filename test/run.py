@@ -1,0 +1,136 @@
+#!/usr/bin/env python3
+"""Runs the built table and sender over real sockets.
+
+The test runner sets PROGRAM (the table), BIN (the sender's folder) and PORT. An argument sets the
+number of segments in the long job.
+"""
+import contextlib
+import json
+import os
+import random
+import select
+import socket
+import subprocess
+import sys
+import time
+
+PORT = int(os.environ["PORT"])
+SENDER = os.path.join(os.environ["BIN"], "sender")
+TIME_LIMIT = 100  # Seconds, for each job.
+
+
+@contextlib.contextmanager
+def running(command, output):
+    with open(output, "w") as file:
+        process = subprocess.Popen(command, stdout=file, stderr=subprocess.STDOUT)
+    try:
+        yield process
+    finally:
+        process.kill()
+        process.wait()
+
+
+def lines_of(name):
+    with open(name) as file:
+        return file.read().splitlines()
+
+
+@contextlib.contextmanager
+def table(*options):
+    command = [os.environ["PROGRAM"], "--listen", f"127.0.0.1:{PORT}", *options]
+    with running(command, "table.log") as process:
+        deadline = time.monotonic() + 20
+        while not any(line.startswith("listening") for line in lines_of("table.log")):
+            assert time.monotonic() < deadline, "the table didn't start"
+            time.sleep(0.05)
+        yield
+        process.terminate()
+        assert process.wait(10) == 0, "the table didn't stop cleanly"
+
+
+def sender(port, *arguments):
+    return [SENDER, "--table", f"127.0.0.1:{port}", *arguments]
+
+
+def write_job(size):
+    """Writes job.cut, and returns the lines that the table should print for it."""
+    points = [(i % 2 * 10, i % 99_991) for i in range(size + 1)]
+    with open("job.cut", "w") as file:
+        file.writelines(f"{'cut' if i else 'move'} {x} {y}\n" for i, (x, y) in enumerate(points))
+    pairs = enumerate(zip(points, points[1:]), 1)
+    return [f"cut {n}: {a[0]},{a[1]} -> {b[0]},{b[1]}" for n, (a, b) in pairs]
+
+
+def cuts():
+    return [line for line in lines_of("table.log") if line.startswith("cut ")]
+
+
+def take_messages(pending):
+    while len(pending) >= 2 and len(pending) >= (end := 2 + int.from_bytes(pending[:2], "big")):
+        yield json.loads(pending[2:end])
+        del pending[:end]
+
+
+def relay(client, byte_limit):
+    """Passes one connection on to the table, and drops it after that many bytes, even mid-frame.
+
+    It counts credits by itself, as they go by, and plays the operator after a flameout.
+    """
+    credits = {}
+    with client, socket.create_connection(("127.0.0.1", PORT)) as server:
+        other = {client: server, server: client}
+        pending = {client: bytearray(), server: bytearray()}
+        for end in other:
+            end.setsockopt(socket.IPPROTO_TCP, socket.TCP_NODELAY, 1)
+        while byte_limit > 0:
+            ready = select.select([client, server], [], [], 20)[0]
+            assert ready, "the connection went silent"
+            data = ready[0].recv(min(byte_limit, 4096))
+            if not data:
+                return
+            byte_limit -= len(data)
+            other[ready[0]].sendall(data)
+            pending[ready[0]] += data
+            for message in take_messages(pending[ready[0]]):
+                kind, epoch = message["type"], message.get("epoch")
+                if kind == "credit":
+                    credits[epoch] = credits.get(epoch, 0) + message["count"]
+                elif kind == "segment":
+                    assert credits.get(epoch, 0) > 0, f"sent without a credit: {message}"
+                    credits[epoch] -= 1
+                elif kind == "refused":
+                    assert message["reason"] == "busy", message
+                elif kind == "flameout":
+                    subprocess.run(sender(PORT, "resume"), check=True, capture_output=True)
+
+
+def test_rough_job():
+    expected = write_job(1000)
+    flameouts = [1, 2, 2, 500, 501, 1000]
+    faults = [word for n in flameouts for word in ("--flameout-at", str(n))]
+    faults += [word for n in (2, 700, 1000) for word in ("--drop-at", str(n))]
+    chance = random.Random(1)
+    with table("--speed", "20000", *faults), socket.create_server(("127.0.0.1", PORT + 1)) as proxy:
+        proxy.settimeout(0.1)
+        with running(sender(PORT + 1, "send", "job.cut"), "sender.log") as job:
+            deadline = time.monotonic() + TIME_LIMIT
+            while job.poll() is None:
+                assert time.monotonic() < deadline, "the job didn't finish"
+                with contextlib.suppress(socket.timeout, ConnectionError):
+                    relay(proxy.accept()[0], chance.randrange(1, 10_000))
+            assert job.returncode == 0, lines_of("sender.log")[-3:]
+    assert cuts() == expected, "a segment was skipped or repeated"
+    seen = [line for line in lines_of("table.log") if line.startswith("flameout")]
+    assert seen == [f"flameout during {n}" for n in flameouts], seen
+
+
+def test_long_job(size):
+    expected = write_job(size)
+    with table("--speed", "1000000000000", "--buffer", "256"):
+        with running(sender(PORT, "send", "job.cut"), "sender.log") as job:
+            assert job.wait(TIME_LIMIT) == 0, lines_of("sender.log")[-3:]
+    assert cuts() == expected, "a segment was skipped or repeated"
+
+
+test_rough_job()
+test_long_job(int(sys.argv[1]) if len(sys.argv) > 1 else 50_000)
