@@ -17,3 +17,16 @@
 5. After a flameout, nothing is cut until I resume.
 6. My job never picks up from the progress of another job, or of another sheet.
 7. The sender says that my job is done only when all of it has been cut.
+
+## Other rules
+- The table serves one sender at a time. A second sender of the same job waits its turn, and one with
+  another job is refused at once.
+- Sending a job that the sheet already has in full cuts nothing, says so, and exits with 0.
+- The sheet can't be changed while a sender is connected, even during a flameout. Stop the sender first.
+- A flameout outlasts a reconnection and a change of sheet. `resume` works with no sender connected,
+  and is refused if there's no flameout.
+- An operator's command is sent once and never retried. If its connection is lost, `status` shows
+  whether it took effect.
+- Each `--flameout-at` and `--drop-at` happens once in a run of the table, and not once for each sheet.
+- A job file with a mistake, or with no cuts, is refused before anything is sent.
+- Moves take no time, and a cut of no length is allowed.
