@@ -50,25 +50,48 @@ pub type Machine {
         and (old @job is none or @job == old @job))
   }
 
+  // Only the operator changes the sheet, and only the torch adds to its cuts.
+  claim every method except [change_sheet] { @sheet == old @sheet }
+  claim every method except [change_sheet, finish_cut] { @last_cut == old @last_cut }
+
+  // Nothing else gives the table to a sender, or takes it away.
+  claim every method except [open, lose_sender] { @has_sender == old @has_sender }
+
   // An epoch that has ended never comes back.
   claim every method { @epoch >= old @epoch }
 
-fn segments_in(job: Job?) -> Count { job?.segments else 0 }
+fn segments_in(job: Job?) -> Count {
+  claim result == if job is some(known) { known.segments } else { 0 }
 
-pub fn Machine.new(capacity: Capacity, sheet: SheetId) -> Machine { Machine { capacity, sheet } }
+  job?.segments else 0
+}
+
+pub fn Machine.new(capacity: Capacity, sheet: SheetId) -> Machine {
+  claim result.capacity == capacity and result.sheet == sheet and result.job is none
+  claim not result.has_sender and not result.is_flamed_out
+
+  Machine { capacity, sheet }
+}
 
 // Gives the table to a sender, and tells it where to pick up.
 pub fn Machine.open(edit self, request: Open) -> List<Report> fails Refusal {
-  claim succeeds
-    == (not old @has_sender
-      and (old @job is none or old @job == request.job)
-      and (request.sheet is none or request.sheet == old @sheet))
+  spec is_for_this_sheet = (old @job is none or old @job == request.job)
+    and (request.sheet is none or request.sheet == old @sheet)
+  claim succeeds == (not old @has_sender and is_for_this_sheet)
   claim if succeeds {
     @has_sender and @job == request.job and @last_cut == old @last_cut
   }
 
+  // The sender is told first which sheet this is, so that it can name it when it comes back.
+  claim if succeeds {
+    result.first() is some(:opened(opened)) and opened.sheet == @sheet
+  }
+
   claim if succeeds { is_announced(self, result[1..]) }
   claim if fails { identical(self, old self) }
+
+  // A sender waits for a busy table, so that's only said to one that could have it afterward.
+  claim (fails :busy) == (old @has_sender and is_for_this_sheet)
 
   if request.sheet is some(sheet) and sheet != @sheet { fail :other_sheet }
   if @job is some(job) and job != request.job { fail :other_job }
@@ -140,7 +163,15 @@ pub fn Machine.receive(edit self, delivery: Delivery) -> List<Report> fails Refu
   [:ack(Numbered { number: delivery.number })]
 }
 
-pub fn Machine.under_torch(self) -> Delivery? { @buffer.first() }
+pub fn Machine.under_torch(self) -> Delivery? {
+  claim if result is some(cut) {
+    cut == @buffer[0] and cut.number == @last_cut + 1 and @has_sender and not @is_flamed_out
+  } else {
+    @buffer.is_empty()
+  }
+
+  @buffer.first()
+}
 
 // Records that the torch has reached the end of its segment, which makes room for another.
 pub fn Machine.finish_cut(edit self) -> List<Report> {

@@ -42,6 +42,7 @@ test "a sender that comes back picks up after the last cut, and its old credits 
 test "the table takes one sender, and only for the sheet's own job" {
   var machine = cutting(5, sent: 0)
   expect machine.open(Open { job: job_of(5) }) fails :busy
+  expect machine.open(Open { job: job_of(6) }) fails :other_job
   machine.lose_sender()
   expect machine.open(Open { job: job_of(6) }) fails :other_job
   expect machine.open(Open { job: Job { id: "flange", segments: 5 } }) fails :other_job
