@@ -21,6 +21,27 @@ pub type State {
   latest_link: LinkId = 0,
   pub readonly outbox: List<Report> = [],
 }
+  // A connection that has been let go never gets the table back.
+  claim every method {
+    @latest_link >= old @latest_link
+      and (old @machine.has_sender or not @machine.has_sender or @latest_link > old @latest_link)
+  }
+
+  // A sender keeps the table until its connection is closed or dropped.
+  claim every method except [close, drop_sender] {
+    if old @machine.has_sender { @machine.has_sender and @latest_link == old @latest_link }
+  }
+
+  // No connection and no torch ends a flameout or changes the sheet, and only the torch cuts.
+  claim every method except [run] {
+    @machine.sheet == old @machine.sheet
+      and (@machine.is_flamed_out or not old @machine.is_flamed_out)
+  }
+
+  claim every method except [run, finish_cut] { @machine.last_cut == old @machine.last_cut }
+
+// Whether the table is serving this connection.
+spec fn State.serves(self, link: LinkId) -> Bool { @machine.has_sender and link == @latest_link }
 
 pub fn new(take machine: Machine) -> SharedState<State> { shared_state.new(State { machine }) }
 
@@ -38,26 +59,64 @@ pub fn read<R: Owned>(look: pure fn(State) -> R uses nothing) -> R {
 // ## For the sender's connection
 
 pub fn State.open(edit self, request: Open) -> LinkId {
+  spec may_open = not old @machine.has_sender
+    and (old @machine.job is none or old @machine.job == request.job)
+    and (request.sheet is none or request.sheet == old @machine.sheet)
+  claim if may_open {
+    succeeds and @serves(result) and result > old @latest_link and @machine.job == request.job
+  } else {
+    fails and identical(self, old self)
+  }
+
   @outbox = @machine.open(request)
   @latest_link += 1
   @latest_link
 }
 
 pub fn State.receive(edit self, link: LinkId, delivery: Delivery) {
+  spec was = old @machine
+  spec is_due = delivery.epoch == was.epoch
+    and was.credits > 0
+    and delivery.number == was.last_cut + was.buffer.size + 1
+  claim (fails Dropped) == not (old self).serves(link)
+  claim if (old self).serves(link) and is_due {
+    succeeds and @machine.buffer == was.buffer + [delivery]
+  } else {
+    identical(self, old self)
+  }
+
+  // A segment that was on its way at an interruption doesn't cost the sender its connection.
+  claim if (old self).serves(link) and not is_due { succeeds == (delivery.epoch < was.epoch) }
+
   if not @is_linked(link) { fail Dropped {} }
   @outbox.append(@machine.receive(delivery))
 }
 
 pub fn State.take_outbox(edit self, link: LinkId) -> List<Report> {
+  claim if (old self).serves(link) {
+    succeeds and result == old @outbox and @outbox.is_empty() and identical(@machine, old @machine)
+  } else {
+    fails and identical(self, old self)
+  }
+
   if not @is_linked(link) { fail Dropped {} }
   replace(edit @outbox, [])
 }
 
 pub fn State.has_news_for(self, link: LinkId) -> Bool {
+  claim result == (@outbox.size > 0 or not @serves(link))
+
   not @outbox.is_empty() or not @is_linked(link)
 }
 
 pub fn State.close(edit self, link: LinkId) {
+  // A connection that ends late doesn't stop the sender that came after it.
+  claim if (old self).serves(link) {
+    not @machine.has_sender and @machine.epoch > old @machine.epoch
+  } else {
+    identical(self, old self)
+  }
+
   if @is_linked(link) { @drop_sender() }
 }
 
@@ -69,16 +128,27 @@ fn State.is_linked(self, link: LinkId) -> Bool { @machine.has_sender and link ==
 pub fn State.finish_cut(edit self, cut: Delivery) -> Bool {
   claim result == (old @machine.under_torch() == cut)
   claim @machine.last_cut == if result { cut.number } else { old @machine.last_cut }
+  claim if result {
+    @machine.buffer == (old @machine.buffer)[1..]
+  } else {
+    identical(self, old self)
+  }
 
   if @machine.under_torch() != cut { return false }
   @outbox.append(@machine.finish_cut())
   true
 }
 
-pub fn State.flame_out(edit self) { @outbox.append(@machine.flame_out()) }
+pub fn State.flame_out(edit self) {
+  claim @machine.is_flamed_out and @machine.epoch > old @machine.epoch
+
+  @outbox.append(@machine.flame_out())
+}
 
 // Whatever the sender had yet to be told is lost.
 pub fn State.drop_sender(edit self) {
+  claim not @machine.has_sender and @machine.epoch > old @machine.epoch
+
   @machine.lose_sender()
   @outbox.clear()
 }
@@ -86,6 +156,41 @@ pub fn State.drop_sender(edit self) {
 // ## For the operator
 
 pub fn State.run(edit self, command: Command) -> Status {
+  spec was = old @machine
+  claim succeeds == match command {
+    :status | :flameout => true
+    :resume => was.is_flamed_out
+    :new_sheet => not was.has_sender and (was.job is none or was.last_cut == was.job?.segments)
+    :scrap => not was.has_sender
+  }
+
+  claim if fails or command is :status { identical(self, old self) }
+
+  // `resume` is the only command that ends a flameout.
+  claim @machine.is_flamed_out == match command {
+    :flameout => true
+    :resume => false
+    :status | :new_sheet | :scrap => was.is_flamed_out
+  }
+
+  claim if command is :flameout and not was.is_flamed_out { @machine.epoch > was.epoch }
+
+  // No command loses a cut, unless it takes the sheet off for good.
+  claim if succeeds and command is :new_sheet | :scrap {
+    @machine.sheet > was.sheet and @machine.job is none
+  } else {
+    @machine.sheet == was.sheet and @machine.job == was.job and @machine.last_cut == was.last_cut
+  }
+
+  claim if succeeds {
+    result.sheet == @machine.sheet
+      and result.job == @machine.job
+      and result.last_cut == @machine.last_cut
+      and result.buffered == @machine.buffer.size
+      and result.has_sender == @machine.has_sender
+      and result.is_flamed_out == @machine.is_flamed_out
+  }
+
   match command {
     :status => {}
     :flameout => if not @machine.is_flamed_out { @flame_out() }

@@ -1,0 +1,29 @@
+import /share/samples { ack, credit, delivery, job_of, started }
+
+test "a connection that has been let go can't touch the next sender's job" {
+  var state = State { machine: Machine(2, 7) }
+  first = state.open(Open { job: job_of(5) })
+  state.receive(first, delivery(0, 1))
+  state.drop_sender()
+  second = state.open(Open { job: job_of(5) })
+
+  expect state.has_news_for(first)
+  expect state.receive(first, delivery(1, 1)) fails Dropped {}
+  expect state.take_outbox(first) fails Dropped {}
+  state.close(first)
+
+  state.receive(second, delivery(1, 1))
+  expect state.take_outbox(second)[1..] == [started(1, 0), credit(1, 2), ack(1)]
+}
+
+test "a cut that was interrupted doesn't count, even once its segment has been sent again" {
+  var state = State { machine: Machine(2, 7) }
+  link = state.open(Open { job: job_of(5) })
+  state.receive(link, delivery(0, 1))
+  _ = state.run(:flameout)
+  _ = state.run(:resume)
+  state.receive(link, delivery(1, 1))
+
+  expect not state.finish_cut(delivery(0, 1))
+  expect state.finish_cut(delivery(1, 1))
+}
