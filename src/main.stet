@@ -4,7 +4,7 @@ import net
 import tasks
 import server/listener
 import /share/protocol { SheetId }
-import ./machine { Capacity, Machine }
+import ./machine { Capacity }
 import ./state { Shared }
 import ./talk
 import ./torch
@@ -25,7 +25,7 @@ fn main() {
   // Sheets count up from a random number, so that a sender can tell when the table has restarted.
   sheet: SheetId = Random.below(protocol.max_number / 2)
   faults = torch.Faults { flameouts: options.flameout_at, drops: options.drop_at }
-  with Shared = state.new(Machine(options.buffer, sheet)) {
+  with Shared = state.new(options.buffer, sheet) {
     has_listened = listener.serve(
       options.listen.host,
       options.listen.port,

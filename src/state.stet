@@ -2,8 +2,9 @@
 // to send. A change runs on a draft, so one that fails or panics leaves it as it was.
 import shared_state { SharedState }
 import tasks
-import /share/protocol { Command, Delivery, Open, Report, Status }
-import ./machine { Machine }
+import /share/protocol { Command, Delivery, Open, Report, SheetId, Status }
+import ./machine { Capacity, Machine }
+import ./tally { Tally }
 
 pub shared port Shared = SharedState<State>
 
@@ -20,7 +21,16 @@ pub type State {
   pub readonly machine: Machine,
   latest_link: LinkId = 0,
   pub readonly outbox: List<Report> = [],
+  pub readonly taken: ProofOnly<List<Report>> = proof_only([]),  // By the latest connection.
 }
+  // The sender's reports are whole and in order: those that its connection has taken, and then
+  // those that are waiting, add up to just how the table stands.
+  claim if @machine.has_sender {
+    tally.of(@taken + @outbox) is some(told) and is_true_of(told, @machine)
+  } else {
+    @outbox.is_empty()
+  }
+
   // A connection that has been let go never gets the table back.
   claim every method {
     @latest_link >= old @latest_link
@@ -32,6 +42,9 @@ pub type State {
     if old @machine.has_sender { @machine.has_sender and @latest_link == old @latest_link }
   }
 
+  // A report only counts as taken once it has been handed to the connection.
+  claim every method except [open, take_outbox] { @taken == old @taken }
+
   // No connection and no torch ends a flameout or changes the sheet, and only the torch cuts.
   claim every method except [run] {
     @machine.sheet == old @machine.sheet
@@ -40,10 +53,29 @@ pub type State {
 
   claim every method except [run, finish_cut] { @machine.last_cut == old @machine.last_cut }
 
+pub spec fn is_true_of(told: Tally, machine: Machine) -> Bool {
+  told.sheet == machine.sheet
+    and told.last_cut == machine.last_cut
+    and if machine.is_flamed_out {
+      told.phase is :flamed_out and told.epoch < machine.epoch
+    } else {
+      told.phase is :running
+        and told.epoch == machine.epoch
+        and told.last_acked == machine.last_cut + machine.buffer.size
+        and told.last_credited == told.last_acked + machine.credits
+    }
+}
+
 // Whether the table is serving this connection.
 spec fn State.serves(self, link: LinkId) -> Bool { @machine.has_sender and link == @latest_link }
 
-pub fn new(take machine: Machine) -> SharedState<State> { shared_state.new(State { machine }) }
+pub fn State.new(capacity: Capacity, sheet: SheetId) -> State {
+  State { machine: Machine(capacity, sheet) }
+}
+
+pub fn new(capacity: Capacity, sheet: SheetId) -> SharedState<State> {
+  shared_state.new(State(capacity, sheet))
+}
 
 pub fn change<R: Owned, E>(apply: pure fn(edit State) -> R fails E uses nothing) -> R {
   shared_state.change(Shared, (state, tx) => {
@@ -63,12 +95,17 @@ pub fn State.open(edit self, request: Open) -> LinkId {
     and (old @machine.job is none or old @machine.job == request.job)
     and (request.sheet is none or request.sheet == old @machine.sheet)
   claim if may_open {
-    succeeds and @serves(result) and result > old @latest_link and @machine.job == request.job
+    succeeds
+      and @serves(result)
+      and result > old @latest_link
+      and @machine.job == request.job
+      and @taken.is_empty()
   } else {
     fails and identical(self, old self)
   }
 
   @outbox = @machine.open(request)
+  @taken = proof_only([])
   @latest_link += 1
   @latest_link
 }
@@ -94,12 +131,17 @@ pub fn State.receive(edit self, link: LinkId, delivery: Delivery) {
 
 pub fn State.take_outbox(edit self, link: LinkId) -> List<Report> {
   claim if (old self).serves(link) {
-    succeeds and result == old @outbox and @outbox.is_empty() and identical(@machine, old @machine)
+    succeeds
+      and result == old @outbox
+      and @outbox.is_empty()
+      and @taken == old @taken + result
+      and identical(@machine, old @machine)
   } else {
     fails and identical(self, old self)
   }
 
   if not @is_linked(link) { fail Dropped {} }
+  @taken = proof_only(@taken + @outbox)
   replace(edit @outbox, [])
 }
 
