@@ -5,8 +5,14 @@ pub const max_body_size = 512
 
 pub data TooLarge {}
 
+// Whether the bytes are exactly one frame.
+pub spec fn is_frame(bytes: [u8]) -> Bool {
+  2 <= bytes.size <= 2 + 512 and 256 * Int(bytes[0]) + Int(bytes[1]) == bytes.size - 2
+}
+
 pub fn wrap(body: [u8]) -> List<u8> {
   require body.size <= max_body_size
+  claim is_frame(result) and result[2..] == body
 
   var frame = List<u8>()
   frame.put_be16(u16(body.size))
@@ -16,6 +22,12 @@ pub fn wrap(body: [u8]) -> List<u8> {
 
 // Returns the body of the frame that `input` begins with, or none if it hasn't all arrived.
 pub fn first_body(input: [u8]) -> [u8]? fails TooLarge {
+  claim if succeeds and result is some(body) {
+    2 + body.size <= input.size
+      and is_frame(input[..2 + body.size])
+      and input[2..2 + body.size] == body
+  }
+
   size = Int(try input.be16(0))
   if size > max_body_size { fail TooLarge {} }
   input.slice(header_size, header_size + size)

@@ -95,13 +95,53 @@ pub table Refusal | message: LogLine {
   unfinished      | "the job on this sheet isn't finished"
 }
 
-pub fn Request.frame(self) -> List<u8> { frames.wrap(json.encode(self)) }
+// Whether the bytes are exactly one frame, which holds this message.
+pub spec fn carries<T: Json>(frame: [u8], message: T) -> Bool {
+  frames.is_frame(frame) and json.means(frame[2..], message)
+}
 
-pub fn Report.frame(self) -> List<u8> { frames.wrap(json.encode(self)) }
+pub fn Request.frame(self) -> List<u8> {
+  claim carries(result, self)
 
-pub fn Request.parse(body: [u8]) -> Request? { json.try_decode<Request>(try body.utf8()) }
+  frames.wrap(json.encode(self))
+}
 
-pub fn Report.parse(body: [u8]) -> Report? { json.try_decode<Report>(try body.utf8()) }
+pub fn Report.frame(self) -> List<u8> {
+  claim carries(result, self)
+
+  frames.wrap(json.encode(self))
+}
+
+pub fn Request.parse(body: [u8]) -> Request? {
+  claim every request: Request {
+    (result == request) == (is_utf8(body) and json.means(body, request))
+  }
+
+  json.try_decode<Request>(try body.utf8())
+}
+
+pub fn Report.parse(body: [u8]) -> Report? {
+  claim every report: Report {
+    (result == report) == (is_utf8(body) and json.means(body, report))
+  }
+
+  json.try_decode<Report>(try body.utf8())
+}
+
+// A message reads back as it was written, whatever follows it.
+pub fn request_reads_back(request: Request, following: [u8]) -> Bool {
+  claim succeeds and result
+
+  input = request.frame() + following
+  frames.first_body(input) is some(body) and Request.parse(body) == request
+}
+
+pub fn report_reads_back(report: Report, following: [u8]) -> Bool {
+  claim succeeds and result
+
+  input = report.frame() + following
+  frames.first_body(input) is some(body) and Report.parse(body) == report
+}
 
 test "every request fits in a frame and reads back" (request: Request) {
   frame = request.frame()

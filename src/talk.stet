@@ -90,6 +90,15 @@ fn read_request(edit connection: listener.Connection) -> Request {
 
 // Consumes the next request, if all of it has arrived.
 fn take_request(edit connection: listener.Connection) -> Request? {
+  // A request is the next frame, so none is skipped or read twice.
+  spec start = old connection.consumed.size
+  claim if succeeds and result is some(request) {
+    (old connection.consumed).is_prefix_of(connection.consumed)
+      and protocol.carries(connection.consumed[start..], request)
+  } else {
+    connection.consumed == old connection.consumed
+  }
+
   body = try (frames.first_body(connection.buffered()) catch _ { fail Refusal.malformed })
   request = Request.parse(body) else fail Refusal.malformed
   connection.skip(frames.header_size + body.size)

@@ -36,11 +36,22 @@ pub fn connect(address: settings.Peer) -> Link fails Error {
 }
 
 pub fn Link.send(edit self, request: Request) fails Error {
+  claim before listener.Connection.send(_, bytes) { protocol.carries(bytes, request) }
+  claim listener.Connection.send.calls.size == 1
+  claim if succeeds { listener.Connection.send returned _ }
+
   @connection.send(request.frame()) catch _ { fail :lost }
 }
 
 // Waits for the next report. A refusal is a failure.
 pub fn Link.receive(edit self) -> Report fails Error {
+  // A report is the next frame, so none is skipped or read twice.
+  spec start = old @connection.consumed.size
+  claim if succeeds {
+    (old @connection.consumed).is_prefix_of(@connection.consumed)
+      and protocol.carries(@connection.consumed[start..], result)
+  }
+
   loop {
     if (frames.first_body(@connection.buffered()) catch _ { fail :nonsense }) is some(body) {
       report = Report.parse(body) else fail :nonsense
