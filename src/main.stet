@@ -5,7 +5,7 @@ import tasks
 import server/listener
 import /share/protocol { SheetId }
 import ./machine { Capacity }
-import ./state { Shared }
+import ./state { Shared, State }
 import ./talk
 import ./torch
 
@@ -17,6 +17,14 @@ data Options is cli.Cli {
   flameout_at: List<torch.SegmentNumber>,  // lose the arc halfway through this segment, once
   drop_at: List<torch.SegmentNumber>,      // cut this segment, then hang up unreported, once
 }
+
+// Only an operator's connection gives commands, only a sender's opens a job or delivers a segment,
+// and only the torch cuts.
+claim never uses State.run except [talk.serve_client]
+claim never uses State.open except [talk.serve_sender]
+claim never uses State.receive except [talk.serve_sender]
+claim never uses State.take_outbox except [talk.serve_sender]
+claim never uses State.finish_cut except [torch.run]
 
 // The exit code is 2 for a bad option, and 1 for any other failure.
 fn main() {

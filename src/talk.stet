@@ -4,7 +4,7 @@ import tasks
 import server/listener
 import /share/frames
 import /share/protocol { Open, Refusal, Refused, Report, Request, ping_interval, silence_limit }
-import ./state { Dropped, LinkId }
+import ./state { Dropped, LinkId, State }
 
 pub const options: listener.Options = listener.Options {
   idle_timeout: silence_limit,
@@ -31,6 +31,15 @@ pub fn handle_connection(edit connection: listener.Connection) {
 }
 
 fn serve_client(edit connection: listener.Connection) {
+  // The table does only what it has just been asked to, so it never resumes by itself.
+  claim before State.run(_, command) {
+    last read_request returned :command(operate) and operate.command == command
+  }
+
+  claim before State.open(_, request) {
+    last read_request returned :open(asked) and asked == request
+  }
+
   loop {
     connection.mark_idle()  // A shutdown doesn't wait for a connection that is between requests.
     match read_request(edit connection) {
@@ -45,16 +54,30 @@ fn serve_client(edit connection: listener.Connection) {
 }
 
 fn serve_sender(edit connection: listener.Connection, request: Open) {
+  // A connection acts only under its own link, and passes on each segment as it came.
+  claim before State.receive(_, link, delivery) {
+    last State.open returned own
+      and own == link
+      and last take_request returned some(:segment(sent))
+      and sent == delivery
+  }
+
+  claim before State.take_outbox(_, link) { last State.open returned own and own == link }
+
+  // When the connection ends, its link is closed, which stops the torch.
+  claim if fails {
+    state.change never returned _ or (last State.open returned own and close(own) called)
+  }
+
+  claim never uses listener.Connection.send except [send_reports]
+  claim never uses State.take_outbox except [send_reports]
+
   link = Link { id: state.change(now => now.open(request)) }
   var last_heard = Clock.monotonic(), last_ping = Clock.monotonic()
   loop {
-    var reports = state.change(now => now.take_outbox(link.id))
-    if Clock.monotonic() >= last_ping + ping_interval {
-      reports.push(:ping)
-      last_ping = Clock.monotonic()
-    }
-
-    connection.send(reports.flat_map(report => report.frame()))
+    is_ping_due = Clock.monotonic() >= last_ping + ping_interval
+    if is_ping_due { last_ping = Clock.monotonic() }
+    send_reports(edit connection, link.id, is_ping_due)
     connection.mark_idle()
     if listener.is_draining() { fail listener.EndReason.draining }
 
@@ -71,6 +94,22 @@ fn serve_sender(edit connection: listener.Connection, request: Open) {
       )
     }
   }
+}
+
+fn send_reports(edit connection: listener.Connection, link: LinkId, is_ping_due: Bool) {
+  // All that's taken from the outbox is sent, once and in order, or else the connection ends.
+  claim before listener.Connection.send(_, bytes) {
+    last State.take_outbox returned taken
+      and bytes
+        == (taken + if is_ping_due { [Report.ping] } else { [] }).flat_map(report => report.frame())
+  }
+
+  claim state.change.calls.size == 1 and listener.Connection.send.calls.size <= 1
+  claim if succeeds { listener.Connection.send returned _ }
+
+  var reports = state.change(now => now.take_outbox(link))
+  if is_ping_due { reports.push(:ping) }
+  connection.send(reports.flat_map(report => report.frame()))
 }
 
 fn handle_sender_request(link: LinkId, request: Request) {

@@ -3,7 +3,7 @@
 import tasks
 import /share/geometry { Segment }
 import /share/protocol { Count, Delivery }
-import ./state { changed }
+import ./state { State, changed }
 
 // In millimeters a second.
 pub type Speed = Int where it >= 1
@@ -15,6 +15,18 @@ pub data Faults { flameouts: List<SegmentNumber>, drops: List<SegmentNumber> }
 
 // Runs until it's canceled.
 pub fn run(speed: Speed, take faults: Faults) {
+  // A segment only counts as cut once the torch has had the time to get to its end.
+  claim before State.finish_cut(_, cut) {
+    last travel(moved, time) returned true
+      and moved == cut
+      and time == time_to_cut(cut.segment, speed)
+  }
+
+  // Only a cut that has just counted goes on the record.
+  claim before print_cut(cut) {
+    last State.finish_cut(_, counted) returned true and counted == cut
+  }
+
   while changed.wait_for_item(() => state.read(now => now.machine.under_torch())) is :ok(cut) {
     time = time_to_cut(cut.segment, speed)
     if faults.flameouts.any(at => at == cut.number) {
@@ -23,7 +35,7 @@ pub fn run(speed: Speed, take faults: Faults) {
       state.change(now => now.flame_out())
       Console.print("flameout during {cut.number}")
     } else if travel(cut, time) and state.change(now => now.finish_cut(cut)) {
-      Console.print("cut {cut.number}: {cut.segment.describe()}")
+      print_cut(cut)
 
       // Nothing has waited since the cut, so the sender is dropped before it hears of it.
       if use_up(edit faults.drops, cut.number) {
@@ -33,6 +45,8 @@ pub fn run(speed: Speed, take faults: Faults) {
     }
   }
 }
+
+fn print_cut(cut: Delivery) { Console.print("cut {cut.number}: {cut.segment.describe()}") }
 
 // Returns false if no such fault was planned for that segment.
 fn use_up(edit planned: List<SegmentNumber>, number: Count) -> Bool {
