@@ -30,10 +30,21 @@ pub type Stream {
     @last_cut >= old @last_cut and (old @sheet is none or @sheet == old @sheet)
   }
 
+  // Only the table's reports say which sheet this is, or what has been cut.
+  claim every method { @total == old @total }
+  claim every method except [hear, catch_up] { @sheet == old @sheet and @last_cut == old @last_cut }
+
+  // Nothing is sent, or counted as cut, until the table has named its sheet.
+  claim if @sheet is none { @run is none and @last_cut == 0 }
+
 // The table sent a report that can't be true, so it isn't safe to go on.
 pub data Inconsistent {}
 
-pub fn Stream.new(total: Count) -> Stream { Stream { total } }
+pub fn Stream.new(total: Count) -> Stream {
+  claim result.total == total and result.sheet is none
+
+  Stream { total }
+}
 
 pub fn Stream.is_done(self) -> Bool {
   claim result == (@last_cut >= @total)
@@ -73,7 +84,30 @@ pub fn Stream.lose_connection(edit self) {
   @run = none
 }
 
+// Whether the report agrees with all that the sender knows.
+pub spec fn Stream.could_be_true(self, report: Report) -> Bool {
+  match report {
+    :opened(opened) => @sheet is none or @sheet == opened.sheet
+    :start(start) => @sheet is not none and @run is none and @last_cut <= start.last_cut <= @total
+    :flameout(flameout) => @sheet is not none and @last_cut <= flameout.last_cut <= @total
+    :ack(ack) => @run is some(run) and ack.number == run.last_acked + 1 <= run.last_sent
+    :cut(cut) => @run is some(run) and cut.number == @last_cut + 1 <= run.last_acked
+    :credit(_) | :ping => true
+    :status(_) | :refused(_) => false
+  }
+}
+
 pub fn Stream.hear(edit self, report: Report) fails Inconsistent {
+  claim succeeds == (old self).could_be_true(report)
+  claim if fails { identical(self, old self) }
+
+  // The sender keeps the sheet that it was told.
+  claim if succeeds and report is :opened(opened) {
+    @sheet == opened.sheet
+  } else {
+    @sheet == old @sheet
+  }
+
   // Only the table's word that a segment was cut counts as progress. An acknowledgment doesn't.
   claim if succeeds {
     @last_cut == match report {
@@ -91,7 +125,14 @@ pub fn Stream.hear(edit self, report: Report) fails Inconsistent {
       and run.epoch == start.epoch
       and run.started_after == start.last_cut
       and run.last_sent == start.last_cut
+      and run.last_acked == start.last_cut
       and run.granted == 0
+  }
+
+  // Nothing else ends a run, and each acknowledgment is counted.
+  claim if succeeds and report is not :flameout(_) and old @run is some(was) {
+    @run is some(run)
+      and run.last_acked == if report is :ack(ack) { ack.number } else { was.last_acked }
   }
 
   // Within a run, credits come only from a grant for its own epoch, and spent ones stay spent.
