@@ -29,8 +29,12 @@ data Send {
 Send is cli.Cli
 Options is cli.Cli { address as "--table HOST:PORT", command as "COMMAND" }
 
+claim never uses link.Link.send except [sending.send_job, operator.run]
+
 // The exit code is 2 for a bad option or job file, and 1 for any other failure.
 fn main() -> u8 {
+  claim operator.run.calls.size + sending.send_job.calls.size <= 1
+
   Options { address, command } = cli.read<Options>("sender") catch e { return cli.report(e) }
   match command {
     :send(file, options) => send(address, file, options.retry_for)
@@ -43,6 +47,13 @@ fn main() -> u8 {
 }
 
 fn send(address: settings.Peer, file: cli.File, retry_for: Duration) -> u8 {
+  // What's sent is what was parsed, so nothing is sent from a file with a mistake.
+  claim before sending.send_job(_, segments, _) {
+    last path.parse returned parsed and parsed == segments
+  }
+
+  claim if result == 0 { sending.send_job returned _ }
+
   text = io.read_text(file.path()) catch e { return io.report(2, "sender: {e}") }
   segments = path.parse(text) catch e { return io.report(2, "sender: {file}: {e}") }
   sending.send_job(address, segments, retry_for) catch e { return io.report(1, "sender: {e}") }

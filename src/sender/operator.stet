@@ -6,6 +6,15 @@ import ./link
 // Sends the command once, and prints how the table stands afterward. It's never retried, since a
 // second `resume` could end a flameout that the operator hasn't seen.
 pub fn run(address: settings.Peer, command: Command) fails link.Error {
+  claim before link.Link.send(_, request) {
+    request is :command(operate) and operate.command == command
+  }
+
+  claim link.Link.send.calls.size <= 1
+  claim if succeeds {
+    link.Link.send returned _ and link.Link.receive returned :status(_)
+  }
+
   var to_table = link.connect(address)
   to_table.send(:command(Operate { command }))
   :status(status) = to_table.receive() else fail :nonsense

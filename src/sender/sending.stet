@@ -3,14 +3,41 @@ import backoff
 import settings
 import tasks
 import /share/geometry { Segment }
-import /share/protocol { Delivery, Job, Open, Report }
-import ./link
+import /share/protocol { Delivery, Job, Open, Report, SheetId }
+import ./link { Link }
 import ./path
 import ./stream { Stream }
 
 // Returns once the table has reported all of the job cut. It reconnects as often as it has to, and
 // gives up when it has gone for `patience` without getting the table back.
 pub fn send_job(address: settings.Peer, segments: [Segment], patience: Duration) fails link.Error {
+  // What's sent under a number is that segment of the job, and a job gives no commands.
+  claim before Link.send(_, request) {
+    match request {
+      :open(open) => open.job == path.identify(segments)
+      :segment(delivery) => segments.get(delivery.number - 1) == delivery.segment
+      :pong => true
+      :command(_) => false
+    }
+  }
+
+  // Each connection carries on from what the earlier ones learned.
+  claim before send_on_one_connection(stream: now) {
+    every send_on_one_connection(stream: earlier) failed _ {
+      now.last_cut >= earlier.last_cut and (earlier.sheet is none or now.sheet == earlier.sheet)
+    }
+  }
+
+  // The link and the stream are used only by the functions below, which keep them in step.
+  claim never uses Link.send except [open_job, send_next, hear_next]
+  claim never uses Stream.next_to_send except [send_next]
+  claim never uses Stream.hear except [hear_next]
+  claim never uses Link.receive except [hear_next]
+
+  // The job is only called done when the table has reported its last segment cut.
+  claim before print_done(stream) { stream.last_cut == segments.size }
+  claim if succeeds { print_done called }
+
   job = path.identify(segments)
   var stream = Stream(job.segments), outage: Outage? = none
   loop {
@@ -23,8 +50,12 @@ pub fn send_job(address: settings.Peer, segments: [Segment], patience: Duration)
       continue
     }
 
-    return Console.print("done: {stream.last_cut} of {stream.total} cut")
+    return print_done(stream)
   }
+}
+
+fn print_done(stream: Stream) {
+  Console.print("done: {stream.last_cut} of {stream.total} cut")
 }
 
 // A run of failed attempts.
@@ -48,22 +79,65 @@ fn send_on_one_connection(
   edit stream: Stream,
   edit was_opened: Bool,
 ) fails link.Error {
+  // No credit is carried over from the last connection.
+  proved require stream.run is none and stream.total == segments.size
+
+  // The sender comes back only for the sheet that it was cutting.
+  claim before open_job(sheet: named) { named == old stream.sheet }
+  claim if old stream.sheet is some(sheet) { stream.sheet == sheet }
+  claim stream.total == segments.size and stream.last_cut >= old stream.last_cut
   claim if succeeds { stream.last_cut == stream.total }
 
-  var to_table = link.connect(address)
-  to_table.send(:open(Open { job, sheet: stream.sheet }))
+  var to_table = open_job(address, job, stream.sheet)
   while not stream.is_done() {
-    while stream.next_to_send() is some(permit) {
-      segment = segments[permit.number - 1]
-      to_table.send(:segment(Delivery { epoch: permit.epoch, number: permit.number, segment }))
-    }
+    while send_next(edit to_table, edit stream, segments) {}
 
-    report = to_table.receive()
-    stream.hear(report) catch _ { fail :nonsense }
+    report = hear_next(edit to_table, edit stream)
     if report is :opened(_) { was_opened = true }
-    if report is :ping { to_table.send(:pong) }
     if news(report, stream) is some(line) { Console.print(line) }
   }
+}
+
+fn open_job(address: settings.Peer, job: Job, sheet: SheetId?) -> Link fails link.Error {
+  claim before Link.send(_, request) { request is :open(open) and open.sheet == sheet }
+  claim if succeeds { Link.send returned _ }
+
+  var to_table = link.connect(address)
+  to_table.send(:open(Open { job, sheet }))
+  to_table
+}
+
+// Sends the next segment. Returns false if there's none, or no credit for it.
+fn send_next(edit to_table: Link, edit stream: Stream, segments: [Segment]) -> Bool
+    fails link.Error {
+  // Each credit that's spent sends one segment, and no segment is sent without one.
+  claim Stream.next_to_send.calls.size == 1 and Link.send.calls.size <= 1
+  claim if succeeds { Stream.next_to_send returned none or Link.send returned _ }
+  claim before Link.send(_, request) {
+    request is :segment(delivery)
+      and last Stream.next_to_send returned some(permit)
+      and delivery.epoch == permit.epoch
+      and delivery.number == permit.number
+  }
+
+  permit = stream.next_to_send() else return false
+  segment = segments[permit.number - 1]
+  to_table.send(:segment(Delivery { epoch: permit.epoch, number: permit.number, segment }))
+  true
+}
+
+// Waits for a report, and answers it if it's a ping.
+fn hear_next(edit to_table: Link, edit stream: Stream) -> Report fails link.Error {
+  // The stream hears each report once, and nothing else. One that it doesn't believe is a failure.
+  claim Link.receive.calls.size == 1 and Stream.hear.calls.size <= 1
+  claim before Stream.hear(_, heard) { last Link.receive returned report and report == heard }
+  claim if succeeds { Stream.hear(report: result) returned _ }
+  claim before Link.send(_, request) { request is :pong }
+
+  report = to_table.receive()
+  stream.hear(report) catch _ { fail :nonsense }
+  if report is :ping { to_table.send(:pong) }
+  report
 }
 
 // What to tell the operator about a report that the stream has just heard.
