@@ -67,7 +67,9 @@ pub spec fn is_true_of(told: Tally, machine: Machine) -> Bool {
 }
 
 // Whether the table is serving this connection.
-spec fn State.serves(self, link: LinkId) -> Bool { @machine.has_sender and link == @latest_link }
+pub spec fn State.serves(self, link: LinkId) -> Bool {
+  @machine.has_sender and link == @latest_link
+}
 
 pub fn State.new(capacity: Capacity, sheet: SheetId) -> State {
   State { machine: Machine(capacity, sheet) }

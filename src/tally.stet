@@ -15,6 +15,8 @@ pub spec data Tally {
 
 // Returns none if a report is repeated or out of order, or shows that an earlier one is missing.
 pub spec fn of(reports: [Report]) -> Tally? {
+  claim if result is some(tally) { (tally.phase is :running | :flamed_out or tally.epoch == -1) }
+
   latest = reports.last() else return Tally {}
   before = of(reports[..reports.size - 1]) else return none
   if may_follow(before, latest) { add(before, latest) } else { none }
@@ -49,4 +51,37 @@ pub spec fn add(tally: Tally, report: Report) -> Tally {
     :cut(cut) => Tally { ..tally, last_cut: cut.number }
     :ping | :status(_) | :refused(_) => tally
   }
+}
+
+// ## A lemma, for src/together.stet
+
+// Later reports keep the sheet, and take back no cut and no epoch. Within an epoch, they take back
+// no credit.
+pub proof fn carries_on(earlier: [Report], later: [Report]) {
+  require of(earlier + later) is not none
+
+  spec was = of(earlier) else Tally {}
+  spec now = of(earlier + later) else Tally {}
+  claim of(earlier) is not none and now.epoch >= was.epoch
+  claim if was.phase is not :unopened { now.phase is not :unopened and now.sheet == was.sheet }
+  claim if was.phase is :running | :flamed_out {
+    now.phase is :running | :flamed_out and now.last_cut >= was.last_cut
+  }
+
+  claim if now.phase is :running and now.epoch == was.epoch {
+    was.phase is :running
+      and now.last_credited >= was.last_credited
+      and every report in later { report is not :start(_) | :flameout(_) }
+  }
+
+  // With nothing in the buffer, nothing is cut until a segment arrives.
+  claim if has_empty_buffer(was) and every report in later { report is not :ack(_) } {
+    has_empty_buffer(now) and now.last_cut == was.last_cut
+  }
+
+  if later.size > 0 { carries_on(earlier, later[..later.size - 1]) }
+}
+
+pub spec fn has_empty_buffer(tally: Tally) -> Bool {
+  tally.phase is :flamed_out or (tally.phase is :running and tally.last_acked == tally.last_cut)
 }
