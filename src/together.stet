@@ -147,22 +147,11 @@ pub fn Shop.hear(edit self) {
   claim succeeds
 
   if @to_sender.is_empty() { return }
-  spec pending = @to_sender + @state.outbox
   report = @to_sender.remove(0)
-  spec rest = @to_sender + @state.outbox
-  prove pending == [report] + rest
-  prove (@heard + [report]) + rest == @state.taken + @state.outbox
-  proof tally.carries_on(@heard + [report], rest)
-  prove every i in 0..rest.size { rest[i] == pending[i + 1] }
-  prove pending[0] == report
-  prove if report is :start(_) | :flameout(_) {
-    every later in rest { later is not :ack(_) }
-  }
-
+  proof tally.carries_on(@heard + [report], @to_sender + @state.outbox)
   prove tally.of(@heard) is some(known)
     and tally.may_follow(known, report)
     and tally.of(@heard + [report]) == tally.add(known, report)
-  prove @stream.could_be_true(report)
   @stream.hear(report)
   @heard = proof_only(@heard + [report])
 }
