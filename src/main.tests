@@ -2,7 +2,9 @@
 import tasks
 import server/scenarios { checkpoint, close, send_sigterm, wait, write_bytes, write_bytes_until }
 import /share/frames
-import /share/protocol { Command, Count, Epoch, Open, Operate, Refusal, Refused, Report, Request }
+import /share/geometry { Point, Segment }
+import /share/protocol { Command, Count, Delivery, Epoch, Open, Operate, Refusal, Refused }
+import /share/protocol { Report, Request }
 import /share/samples { ack, credit, cut, delivery, flameout, job_of, started }
 
 with scenarios
@@ -143,6 +145,56 @@ test "the operator can put the arc out, and the interrupted cut takes its full t
     expect deliver("sender", 1, [1]) == [flameout(0), started(1, 0), credit(1, 2), ack(1)]
     expect reports_after("sender", 700ms).is_empty()
     expect reports_after("sender", 200ms) == [cut(1), credit(1, 1)]
+  })
+}
+
+test "a planned flameout isn't used up by a cut that's stopped before halfway" {
+  with_table(["--flameout-at", "1"], () => {
+    since = checkpoint()
+    _ = open("first")
+    _ = deliver("first", 0, [1])
+    close("first")
+    wait(2s)
+    expect open("second") == [started(1, 0), credit(1, 2)]
+    expect deliver("second", 1, [1]) == [ack(1)]
+    expect reports_after("second", 1s) == [flameout(0)]
+    expect since.output() == "flameout during 1\n"
+  })
+}
+
+test "a cut takes as long as its length needs, and one of no length still counts" {
+  with_table(["--speed", "10"], () => {
+    _ = open("sender")
+    (origin, far) = (Point { x: 0, y: 0 }, Point { x: -18, y: 24 })
+    first = Delivery { epoch: 0, number: 1, segment: Segment { from: origin, to: origin } }
+    expect send_bytes("sender", Request.segment(first).frame()) == [ack(1), cut(1), credit(0, 1)]
+
+    // The move to its start is as long as the cut, and takes no time.
+    second = Delivery { epoch: 0, number: 2, segment: Segment { from: far, to: origin } }
+    expect send_bytes("sender", Request.segment(second).frame()) == [ack(2)]
+    expect reports_after("sender", 2.6s).is_empty()
+    expect reports_after("sender", 200ms) == [cut(2), credit(0, 1)]
+  })
+}
+
+test "a sender can't end a flameout, by a command or by coming back" {
+  with_table(() => {
+    _ = open("first")
+    _ = operate(:flameout)
+    expect send_bytes("first", command(:resume).frame()) == [flameout(0), refused(:unexpected)]
+    expect open("second") == [flameout(0)]
+    expect deliver("second", 2, [1]) == [refused(:no_credit)]
+    expect operate(:status) is [:status(status)] and status.is_flamed_out and status.last_cut == 0
+  })
+}
+
+test "reports aren't held up by a frame that has only partly arrived" {
+  with_table(() => {
+    _ = open("sender")
+    second = Request.segment(delivery(0, 2)).frame()
+    expect send_bytes("sender", Request.segment(delivery(0, 1)).frame() + second[..9]) == [ack(1)]
+    expect reports_after("sender", 900ms) == [cut(1), credit(0, 1)]
+    expect send_bytes("sender", second[9..]) == [ack(2)]
   })
 }
 

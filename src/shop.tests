@@ -171,6 +171,55 @@ test "a sender stops if the table comes back with another sheet" {
   })
 }
 
+test "a sender stops if its sheet was scrapped while it was cut off" {
+  with_shop(() => {
+    job = start_sending()
+    wait(1.5s)
+    partition([host("desk")])
+    wait(10s)
+    bench = host("bench")
+    expect bench.run_command("--table server:8090 new-sheet", program: "sender")
+      == failed("the job on this sheet isn't finished")
+    expect bench.run_command("--table server:8090 scrap", program: "sender")
+      == printed("idle; blank sheet")
+
+    since = checkpoint()
+    heal_network()
+    expect job.wait_for_exit(20s) == 1
+    expect job.stderr()
+      .ends_with("sender: the sheet has been changed, or the table has restarted\n")
+    expect cuts_since(since).is_empty()
+  })
+}
+
+test "another job is refused at once, and doesn't disturb the one that's being cut" {
+  with_shop(() => {
+    since = checkpoint()
+    job = start_sending()
+    wait(1.5s)
+    host("desk").write_file("other.cut", "move 0 0\ncut 1 1\n")
+    expect run("send other.cut") == failed("the sheet on the table belongs to another job")
+    expect run("status") == printed("cutting; 1 of 5 cut, 3 in the buffer")
+    expect job.wait_for_exit(10s) == 0 and job.stderr() == ""
+    expect cuts_since(since) == each_cut_once
+  })
+}
+
+test "a planned fault happens once in a run of the table, and not on each sheet" {
+  with_shop(["--flameout-at", "2", "--drop-at", "4"], () => {
+    job = start_sending()
+    wait(3s)
+    _ = run("resume")
+    expect job.wait_for_exit(10s) == 0
+    _ = run("new-sheet")
+
+    since = checkpoint()
+    again = run("send steps.cut")
+    expect again.exit_code == 0 and again.stderr == ""
+    expect cuts_since(since) == each_cut_once and not since.output().contains("flameout")
+  })
+}
+
 test "a sender gives up on a table that stays away" {
   with_shop(() => {
     kill()
@@ -211,5 +260,53 @@ test "whatever fails, no segment is skipped or cut twice in one sheet" {
     sheets = since.output().split_text("listening on").map(output => cuts_in(output))
     expect sheets.all(cuts => cuts == each_cut_once.first_items(cuts.size))
     expect sheets.last() == each_cut_once
+  })
+}
+
+type Mishap = flameout | resume | outage | kill_sender | second_sender
+type Tenths = Int where 0 <= it <= 15
+type Mishaps = List<(Tenths, Mishap)> where it.size <= 6
+
+test "whatever the order of mishaps, a flameout holds and a finished job has all of its cuts" (
+  mishaps: Mishaps,
+) {
+  with_shop(["--drop-at", "3"], () => {
+    since = checkpoint()
+    var jobs: List<HostProcess> = [start_sending()], cuts_at_flameout: Int? = none
+    for (tenths, mishap) in mishaps {
+      wait(100ms * tenths)
+      if cuts_at_flameout is some(count) { expect cuts_since(since).size == count }
+      if jobs.any(job => job.stdout().contains("done")) {
+        expect cuts_since(since) == each_cut_once
+      }
+
+      match mishap {
+        :flameout => {
+          expect run("flameout").exit_code == 0
+          cuts_at_flameout = cuts_since(since).size
+        }
+        :resume => expect run("resume").exit_code
+          == if cuts_at_flameout.take() is none { 1 } else { 0 }
+        :outage => {
+          partition([host("desk")])
+          wait(500ms * tenths)
+          heal_network()
+        }
+        :kill_sender => {
+          for job in jobs { job.signal(:kill) }
+          jobs = [start_sending()]
+        }
+        :second_sender => jobs.push(start_sending())
+      }
+    }
+
+    wait(2s)
+    if cuts_at_flameout is some(count) {
+      expect cuts_since(since).size == count
+      expect run("resume").exit_code == 0
+    }
+
+    for job in jobs { expect job.wait_for_exit(30s) == 0 }
+    expect cuts_since(since) == each_cut_once
   })
 }

@@ -34,3 +34,22 @@ test "a job's identity follows its segments, and not how they're written" {
   expect job == job_in("# v2\nmove 9 9\nmove 0 0\ncut 1.0 2.000\n")
   expect job != job_in(each("move 0 0\ncut 2 1", "move 1 2\ncut 0 0", "move 0 0.001\ncut 1 2"))
 }
+
+test "changing any one coordinate, or the order of the cuts, makes another job" (
+  earlier: List<Segment>,
+  segment: Segment,
+  later: List<Segment>,
+  value: Coordinate,
+) {
+  (from, to) = (segment.from, segment.to)
+  edited = each(
+    Segment { from: Point { ..from, x: value }, to },
+    Segment { from: Point { ..from, y: value }, to },
+    Segment { from, to: Point { ..to, x: value } },
+    Segment { from, to: Point { ..to, y: value } },
+  )
+  is_same = edited == segment
+  expect (identify(earlier + [edited] + later).id == identify(earlier + [segment] + later).id)
+    == is_same
+  expect (identify([segment, edited]).id == identify([edited, segment]).id) == is_same
+}
