@@ -26,6 +26,9 @@ claim never uses State.receive except [talk.serve_sender]
 claim never uses State.take_outbox except [talk.serve_sender]
 claim never uses State.finish_cut except [torch.run]
 
+// A connection can let go of the table only by closing its own link.
+claim never uses State.drop_sender except [State.close, torch.run]
+
 // The exit code is 2 for a bad option, and 1 for any other failure.
 fn main() {
   options = cli.read<Options>("table")

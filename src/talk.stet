@@ -18,7 +18,12 @@ pub const options: listener.Options = listener.Options {
 // However a sender's connection ends, even in a panic, its Link is dropped and the torch stops.
 unique type Link { id: LinkId } cleanup close(id)
 
-fn close(id: LinkId) { state.change(now => now.close(id)) }
+fn close(id: LinkId) {
+  claim before State.close(_, link) { link == id }
+  claim State.close called
+
+  state.change(now => now.close(id))
+}
 
 pub fn handle_connection(edit connection: listener.Connection) {
   serve_client(edit connection) catch e {
@@ -54,7 +59,7 @@ fn serve_client(edit connection: listener.Connection) {
 }
 
 fn serve_sender(edit connection: listener.Connection, request: Open) {
-  // A connection acts only under its own link, and passes on each segment as it came.
+  // A connection acts only under its own link, and delivers only the segment that it has just read.
   claim before State.receive(_, link, delivery) {
     last State.open returned own
       and own == link
@@ -113,6 +118,10 @@ fn send_reports(edit connection: listener.Connection, link: LinkId, is_ping_due:
 }
 
 fn handle_sender_request(link: LinkId, request: Request) {
+  claim if succeeds and request is :segment(delivery) {
+    State.receive(delivery: delivery) returned _
+  }
+
   match request {
     :segment(delivery) => state.change(now => now.receive(link, delivery))
     :pong => {}
