@@ -64,31 +64,64 @@ the details.
 | `refused` | `reason` | The table then hangs up |
 
 ## What's proved
-Of the table's rules, in src/machine.stet:
+Of the table's rules, in src/machine.stet and src/state.stet:
 - A sheet's cuts are segments 1, 2, 3 and so on, with none skipped and none repeated.
 - A segment is taken exactly when it's the next one and has a credit from the current epoch. The
   buffer never overflows.
 - A flameout or a lost sender empties the buffer and ends the epoch for good. After a flameout the
-  buffer stays empty until the operator resumes.
-- `start` and `flameout` give the last segment that was really cut.
-- A sheet refuses a job with another id or length, and a sender that names another sheet.
+  buffer stays empty until `resume`, which is the only command that ends one.
+- A sender's reports begin with an `opened` that names the real sheet. They're whole and in order,
+  and add up to the table's real cuts, buffer and credits. src/tally.stet says what that means.
+- A free table accepts a sender unless its job has another id or length than the sheet's, or it
+  names another sheet. Only `new-sheet` and `scrap` change the sheet, and never under a sender.
+- A connection that the table has let go can't deliver a segment, take reports or stop the next
+  sender.
 
-Of the sender's rules, in src/sender/stream.stet:
-- They allow no more segments than the credits granted for the current epoch. A flameout or a lost
-  connection voids the rest.
-- They allow segments in order, from right after the table's last cut, and never one that's known
-  to be finished.
-- An acknowledgment never counts as progress, and a job is done only when the table has said that
-  its last segment was cut.
+Of its connections and its torch, in src/talk.stet, src/torch.stet and src/main.stet:
+- The table runs only the command that a client has just sent, so it never resumes by itself.
+- A sender's connection acts only for itself, and delivers only the segment that it has just read.
+  It writes out all the reports that it takes, or else it ends. Ending lets go of the table.
+- Only the torch counts a cut, and only after its wait for that segment has come to its end. The
+  wait itself, and how long it is, are only tested.
 
-A frame also reads back as it was written.
+Of the sender, in src/sender:
+- It sends one segment for each credit that it spends, and no more than were granted for the
+  current epoch. A flameout voids the rest, and no credit is carried over to another connection.
+- It sends segments in order, from right after the table's last cut, and never one that's known to
+  be finished. What goes under a number is that segment of the job, as the file was parsed.
+- It believes a report exactly when that agrees with what it knows, so never a `cut` that jumps a
+  number. It keeps the sheet that it was told, and names it whenever it comes back.
+- An acknowledgment never counts as progress. `send` prints `done`, or exits with 0 after reading a
+  job, only when the table has said that its last segment was cut.
+- It sends an operator's command at most once, and sending a job gives no commands.
+
+Of the two sets of rules together, in src/together.stet, for any order of events and any delays:
+- The table never refuses the sender, and the sender believes every report.
+- The sender never takes a segment for cut unless it has been.
+- They never both wait for the other, unless there's a flameout or the job is done.
+
+That last proof is of a model, which runs the real rules with a queue each way in place of TCP. It
+has one sender and one sheet, and both ends learn of a dropped connection at the same time. It
+doesn't say that a job ever finishes.
+
+A message also reads back as it was written, and each one that's read is the next frame.
+
+These proofs take Stet's libraries as given, including its sockets and its shared state. They don't
+say that nothing panics.
 
 ## What's only tested
-- That the connections and the torch follow those rules, that each number goes with the right piece
-  of the path, and that the two programs together finish a job. Tests run both on a simulated
-  network with kills, outages and races. test/run.py runs the real builds through a relay that
-  counts credits for itself and drops connections in mid-frame.
-- Reading job files, that an edited path gets another id, the JSON messages, and the timeouts.
+- That the two real programs finish a job together, including with a second sender, a changed
+  sheet, or a drop that only one end has noticed. Tests run both on a simulated network with kills,
+  outages and races, and each alone against a peer that misbehaves. test/run.py runs the real builds
+  through a relay that counts credits for itself and drops connections in mid-frame.
+- That each request is acted on and each report goes out promptly.
+- The torch's timing, that it stops at an interruption, and the planned faults.
+- Reading job files, that an edited path gets another id, and that a restarted table has another
+  sheet. Those last two rest on a hash and on a random number.
+- Which command each word on the command line stands for, the rest of what's printed, the names in
+  the JSON, and the timeouts and retries.
 
-At run time, the sender checks the table's reports against what it already knows, and stops if they
-disagree.
+## What's checked at run time
+- The sender checks the table's reports against what it already knows, and stops if they disagree.
+- Each message that's read is checked for its size and its ranges. That one which is written fits in
+  a frame is checked on every call, and tested.
