@@ -1,7 +1,7 @@
 // These tests run the real table and the real sender together, on simulated machines.
 import tasks
 import server/scenarios { CommandResult, HostProcess, Checkpoint, checkpoint, host, kill, wait }
-import server/scenarios { heal_network, partition, start }
+import server/scenarios { heal_network, listen_at, partition, start, write_bytes }
 import ./main as simulator
 import ./sender/main as sender
 
@@ -155,6 +155,25 @@ test "a flameout during a network outage still waits for the operator" {
     expect run("resume").exit_code == 0
     expect job.wait_for_exit(10s) == 0
     expect cuts_since(since) == each_cut_once
+  })
+}
+
+test "a `resume` that was lost can't turn up later and end another flameout" {
+  with_shop(["--flameout-at", "1", "--flameout-at", "3"], () => {
+    _ = start_sending()
+    wait(1s)
+
+    // A tunnel, such as ssh's, takes the connection while its own link to the table is down.
+    listen_at("near end", 7001)
+    operator = host("desk").start_command("--table server:7001 resume", program: "sender")
+    held = write_bytes("near end", [], 200ms).bytes()
+    expect operator.wait_for_exit(10s) == 1
+    expect run("status") == printed("flamed out; 0 of 5 cut, 0 in the buffer")
+    expect run("resume").exit_code == 0
+    wait(10s)
+
+    _ = write_bytes("far end", held, 200ms)
+    expect run("status") == printed("flamed out; 2 of 5 cut, 0 in the buffer")
   })
 }
 
