@@ -177,6 +177,41 @@ test "a `resume` that was lost can't turn up later and end another flameout" {
   })
 }
 
+// Passes a client's requests on, and the table's answers back, but stalls after that many bytes of
+// requests. Returns those that it's left holding.
+fn tunnel(limit: Int) -> List<u8> {
+  var room = limit, answer = List<u8>()
+  loop {
+    request = write_bytes("near end", answer, 200ms).bytes()
+    passed = request.first_items(room)
+    if not passed.is_empty() { answer = write_bytes("far end", passed, 200ms).bytes() }
+    if request.is_empty() or passed.size < request.size { return copy request[passed.size..] }
+    room -= passed.size
+  }
+}
+
+type StallPoint = Int where 0 <= it <= 90
+
+test "wherever a command is held up, `status` soon has the last word on it" (limit: StallPoint) {
+  command = each("flameout", "resume", "new-sheet", "scrap")
+  with_shop(() => {
+    _ = run("send steps.cut")
+    if command == "resume" { _ = run("flameout") }
+    before = run("status")
+
+    listen_at("near end", 7001)
+    operator = host("desk").start_command("--table server:7001 {command}", program: "sender")
+    held = tunnel(limit)
+    expect operator.wait_for_exit(10s) == if held.is_empty() { 0 } else { 1 }
+    wait(10s)
+    settled = run("status")
+    expect (settled != before) == held.is_empty()
+
+    _ = write_bytes("far end", held, 200ms)
+    expect run("status") == settled
+  })
+}
+
 test "a sender stops if the table comes back with another sheet" {
   with_shop(() => {
     job = start_sending()

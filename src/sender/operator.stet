@@ -10,6 +10,12 @@ pub fn run(address: settings.Peer, command: Command) fails link.Error {
     request is :command(operate) and operate.command == command
   }
 
+  // The table hangs up on a client that goes silent. So once it has answered, a command either
+  // arrives promptly or never does. Before that, one could be held up for any length of time.
+  claim before link.Link.send(_, request) {
+    request == :command(Operate { command: :status }) or link.Link.receive returned :status(_)
+  }
+
   claim link.Link.send.calls.size <= 1
   claim if succeeds {
     link.Link.send returned _ and link.Link.receive returned :status(_)
