@@ -25,8 +25,8 @@
 - The sheet can't be changed while a sender is connected, even during a flameout. Stop the sender first.
 - A flameout outlasts a reconnection and a change of sheet. `resume` works with no sender connected,
   and is refused if there's no flameout.
-- An operator's command is sent once and never retried. If its connection is lost, `status` shows
-  whether it took effect.
+- An operator's command is sent once and never retried. If its connection is lost, it can still
+  arrive for up to ten seconds. After that, `status` shows whether it took effect.
 - Each `--flameout-at` and `--drop-at` happens once in a run of the table, and not once for each sheet.
 - A job file with a mistake, or with no cuts, is refused before anything is sent.
 - Moves take no time, and a cut of no length is allowed.

@@ -51,6 +51,9 @@ the details.
 | `pong` | | Answers a `ping` |
 | `command` | `command` | An operator's, on a connection with no open job. It's answered by `status` |
 
+The sender asks for `status` and waits for the answer before it gives a command. The table hangs up
+on a silent client, so a command that's then held up on its way is never run.
+
 | From the table | Fields | Meaning |
 |-|-|-|
 | `opened` | `sheet` | Names the sheet that the job is on |
@@ -93,7 +96,8 @@ Of the sender, in src/sender:
   number. It keeps the sheet that it was told, and names it whenever it comes back.
 - An acknowledgment never counts as progress. `send` prints `done`, or exits with 0 after reading a
   job, only when the table has said that its last segment was cut.
-- It sends an operator's command at most once, and sending a job gives no commands.
+- It sends an operator's command at most once, and only after the table has answered. Sending a job
+  gives no commands.
 
 Of the two sets of rules together, in src/together.stet, for any order of events and any delays:
 - The table never refuses the sender, and the sender believes every report.

@@ -4,7 +4,7 @@ import settings
 import tasks
 import server/listener
 import /share/frames
-import /share/protocol { Refusal, Report, Request, silence_limit }
+import /share/protocol { Command, Operate, Refusal, Report, Request, Status, silence_limit }
 
 pub type Error = unreachable | lost | refused(Refusal) | nonsense
 
@@ -62,4 +62,17 @@ pub fn Link.receive(edit self) -> Report fails Error {
 
     @connection.fill_buffer() catch _ { fail :lost }
   }
+}
+
+// Gives a command, and returns how the table stands afterward.
+pub fn Link.ask(edit self, command: Command) -> Status fails Error {
+  claim if succeeds {
+    Link.send(request: :command(Operate { command })) returned _
+      and last Link.receive returned :status(answer)
+      and answer == result
+  }
+
+  @send(:command(Operate { command }))
+  :status(status) = @receive() else fail :nonsense
+  status
 }

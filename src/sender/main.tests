@@ -1,7 +1,7 @@
 // These tests run the real sender, and play a table that may be slow, silent or wrong.
 import server/scenarios { HostProcess, close, listen_at, main_host, wait, write_bytes }
 import /share/frames
-import /share/protocol { Open, Opened, Operate, Refused, Report, Request }
+import /share/protocol { Open, Opened, Operate, Refused, Report, Request, SheetId, Status }
 import /share/samples { ack, credit, cut, delivery, flameout, started }
 
 with scenarios
@@ -10,6 +10,19 @@ with scenarios
 const steps = "move 0 1\ncut 50 1\nmove 0 2\ncut 50 2\nmove 0 3\ncut 50 3\n"
 
 const opened: Report = :opened(Opened { sheet: 7 })
+
+const ask_status: Request = :command(Operate { command: :status })
+
+fn status_of(sheet: SheetId) -> Report {
+  :status(Status {
+    sheet,
+    job: none,
+    last_cut: 0,
+    buffered: 0,
+    has_sender: false,
+    is_flamed_out: false,
+  })
+}
 
 fn with_sender(command: Str, scene: fn(HostProcess)) {
   scenarios.run(main, autostart: false, files: [("steps.cut", steps.bytes)], () => {
@@ -147,7 +160,8 @@ test "the sender's patience starts again when it gets the table back, and not wh
 test "each command is sent as it was given, and isn't tried again if its answer is lost" {
   command = each(protocol.Command.all)
   with_sender(command.name.replace("_", "-"), operator => {
-    expect tell([]) == [:command(Operate { command })]
+    expect tell([]) == [ask_status]
+    expect tell([status_of(7)]) == [:command(Operate { command })]
     expect hang_up().is_empty()
     expect operator.wait_for_exit(1s) == 1
     expect operator.stderr() == "sender: lost the connection to the table\n"

@@ -6,8 +6,11 @@ import ./link
 // Sends the command once, and prints how the table stands afterward. It's never retried, since a
 // second `resume` could end a flameout that the operator hasn't seen.
 pub fn run(address: settings.Peer, command: Command) fails link.Error {
+  // Apart from asking for the status, which changes nothing, it sends just this command, once.
   claim before link.Link.send(_, request) {
-    request is :command(operate) and operate.command == command
+    request == :command(Operate { command: :status })
+      or (request == :command(Operate { command })
+        and link.Link.send(request: request) never called)
   }
 
   // The table hangs up on a client that goes silent. So once it has answered, a command either
@@ -16,14 +19,11 @@ pub fn run(address: settings.Peer, command: Command) fails link.Error {
     request == :command(Operate { command: :status }) or link.Link.receive returned :status(_)
   }
 
-  claim link.Link.send.calls.size <= 1
-  claim if succeeds {
-    link.Link.send returned _ and link.Link.receive returned :status(_)
-  }
+  claim if succeeds { link.Link.ask(command: command) returned _ }
 
   var to_table = link.connect(address)
-  to_table.send(:command(Operate { command }))
-  :status(status) = to_table.receive() else fail :nonsense
+  _ = to_table.ask(:status)
+  status = to_table.ask(command)
   Console.print("{torch_state(status)}; {progress(status)}")
 }
 
