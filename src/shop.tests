@@ -196,6 +196,7 @@ test "wherever a command is held up, `status` soon has the last word on it" (lim
   command = each("flameout", "resume", "new-sheet", "scrap")
   with_shop(() => {
     _ = run("send steps.cut")
+    wait(1s)  // The table sees that connection close a moment after the sender exits.
     if command == "resume" { _ = run("flameout") }
     before = run("status")
 
