@@ -247,6 +247,33 @@ test "a sender stops if its sheet was scrapped while it was cut off" {
   })
 }
 
+test "a sender that's waiting its turn doesn't start the job again when the sheet goes" {
+  with_shop(["--flameout-at", "3"], () => {
+    first = start_sending()
+    wait(500ms)
+    second = start_sending()
+    wait(3s)
+    expect second.stderr() == "a sender is using the table; trying again\n"
+
+    since = checkpoint()
+    first.signal(:kill)
+    match each("restart", "scrap") {
+      "restart" => {
+        kill()
+        start([])
+      }
+      command => expect run(command) == printed("flamed out; blank sheet")
+    }
+
+    _ = run("resume")
+    wait(10s)
+    expect cuts_since(since).is_empty()
+    expect second.exit_code() == 1
+    expect second.stderr()
+      .ends_with("sender: the sheet has been changed, or the table has restarted\n")
+  })
+}
+
 test "another job is refused at once, and doesn't disturb the one that's being cut" {
   with_shop(() => {
     since = checkpoint()
