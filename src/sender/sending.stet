@@ -21,6 +21,14 @@ pub fn send_job(address: settings.Peer, segments: [Segment], patience: Duration)
     }
   }
 
+  // However often it asks for the table, it asks for one sheet, by name. So it can't cut another.
+  claim before Link.send(_, request) {
+    if request is :open(open) {
+      open.sheet is not none
+        and every Link.send(_, earlier) returned _ { earlier is not :open(_) or earlier == request }
+    }
+  }
+
   // Each connection carries on from what the earlier ones learned.
   claim before send_on_one_connection(stream: now) {
     every send_on_one_connection(stream: earlier) failed _ {
