@@ -21,6 +21,8 @@
 ## Other rules
 - The table serves one sender at a time. A second sender of the same job waits its turn, and one with
   another job is refused at once.
+- A sender keeps to the sheet that was on the table when it first got through. If that sheet goes,
+  even while it's waiting its turn, it stops with 1.
 - Sending a job that the sheet already has in full cuts nothing, says so, and exits with 0.
 - The sheet can't be changed while a sender is connected, even during a flameout. Stop the sender first.
 - A flameout outlasts a reconnection and a change of sheet. `resume` works with no sender connected,

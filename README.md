@@ -46,13 +46,14 @@ the details.
 
 | To the table | Fields | Meaning |
 |-|-|-|
-| `open` | `job` (`id`, `segments`), `sheet` if coming back | Asks for the table. It answers `opened`, and then `start` or `flameout` |
+| `open` | `job` (`id`, `segments`), `sheet` if known | Asks for the table. It answers `opened`, and then `start` or `flameout` |
 | `segment` | `epoch`, `number`, `segment` (`from` and `to`, each with `x` and `y`) | Spends one credit. One from an earlier epoch is ignored |
 | `pong` | | Answers a `ping` |
 | `command` | `command` | An operator's, on a connection with no open job. It's answered by `status` |
 
 The sender asks for `status` and waits for the answer before it gives a command. The table hangs up
-on a silent client, so a command that's then held up on its way is never run.
+on a silent client, so a command that's then held up on its way is never run. A job begins with
+`status` too, which tells the sender the sheet to name in every `open`.
 
 | From the table | Fields | Meaning |
 |-|-|-|
@@ -93,11 +94,11 @@ Of the sender, in src/sender:
 - It sends segments in order, from right after the table's last cut, and never one that's known to
   be finished. What goes under a number is that segment of the job, as the file was parsed.
 - It believes a report exactly when that agrees with what it knows, so never a `cut` that jumps a
-  number. It keeps the sheet that it was told, and names it whenever it comes back.
+  number. It keeps the first sheet that it was told, and names it whenever it asks for the table.
 - An acknowledgment never counts as progress. `send` prints `done`, or exits with 0 after reading a
   job, only when the table has said that its last segment was cut.
 - It sends an operator's command at most once, and only after the table has answered. Sending a job
-  gives no commands.
+  gives no command but `status`.
 
 Of the two sets of rules together, in src/together.stet, for any order of events and any delays:
 - The table never refuses the sender, and the sender believes every report.

@@ -32,7 +32,7 @@ pub type Request = open(Open) | segment(Delivery) | pong | command(Operate)
 
 pub Request is Json { tag = :member("type") }
 
-// Asks to cut a job. A sender that's coming back names the sheet that it was cutting.
+// Asks to cut a job. It's refused if it names a sheet that's no longer on the table.
 pub data Open { job: Job, sheet: SheetId? = none }
 
 // One segment, which spends one credit of that epoch.

@@ -100,6 +100,12 @@ pub fn Shop.new(job: Job, capacity: Capacity, sheet: SheetId) -> Shop {
   Shop { job, state: State(capacity, sheet), stream: Stream(job.segments) }
 }
 
+pub fn Shop.ask_status(edit self) {
+  claim succeeds
+
+  if @link is none and @stream.sheet is none { @stream.settle_on(@state.run(:status).sheet) }
+}
+
 pub fn Shop.connect(edit self) {
   claim succeeds
 

@@ -4,6 +4,7 @@ import /share/samples { job_of, segment }
 test "the model finishes a job, through a flameout and both kinds of reconnection" {
   var shop = Shop(job_of(9), 2, 7)
   for round in 0..60 {
+    shop.ask_status()
     shop.connect()
     shop.send_reports()
     shop.hear()

@@ -57,13 +57,14 @@ fn hang_up() -> List<Request> {
   requests_in(write_bytes("table", [], 2s).bytes())
 }
 
-fn open(sheet: Int?) -> Request { :open(Open { job: path.identify(path.parse(steps)), sheet }) }
+fn open(sheet: SheetId) -> Request { :open(Open { job: path.identify(path.parse(steps)), sheet }) }
 
 fn sent(epoch: Int, number: Int) -> Request { :segment(delivery(epoch, number)) }
 
 // Lets the sender send two segments, and acknowledges both.
 fn get_under_way() {
-  expect tell([]) == [open(none)]
+  expect tell([]) == [ask_status]
+  expect tell([status_of(7)]) == [open(7)]
   expect tell([opened, started(0, 0), credit(0, 2)]) == [sent(0, 1), sent(0, 2)]
   expect tell([ack(1), ack(2)]).is_empty()
 }
@@ -92,6 +93,15 @@ test "a sender that comes back names its sheet, and sends nothing on its old cre
     expect hang_up() == [open(7)]
     expect tell([opened, started(1, 1)]).is_empty()
     expect tell([credit(1, 1)]) == [sent(1, 2)]
+  })
+}
+
+test "a sender keeps to its sheet even if it has never had the table" {
+  with_sender("send steps.cut", _ => {
+    expect tell([]) == [ask_status]
+    expect hang_up() == [ask_status]
+    expect tell([status_of(7)]) == [open(7)]
+    expect hang_up() == [open(7)]
   })
 }
 

@@ -11,13 +11,13 @@ import ./stream { Stream }
 // Returns once the table has reported all of the job cut. It reconnects as often as it has to, and
 // gives up when it has gone for `patience` without getting the table back.
 pub fn send_job(address: settings.Peer, segments: [Segment], patience: Duration) fails link.Error {
-  // What's sent under a number is that segment of the job, and a job gives no commands.
+  // What's sent under a number is that segment of the job, and a job gives no command but `status`.
   claim before Link.send(_, request) {
     match request {
       :open(open) => open.job == path.identify(segments)
       :segment(delivery) => segments.get(delivery.number - 1) == delivery.segment
       :pong => true
-      :command(_) => false
+      :command(operate) => operate.command is :status
     }
   }
 
@@ -40,7 +40,7 @@ pub fn send_job(address: settings.Peer, segments: [Segment], patience: Duration)
   claim never uses Link.send except [open_job, send_next, hear_next]
   claim never uses Stream.next_to_send except [send_next]
   claim never uses Stream.hear except [hear_next]
-  claim never uses Link.receive except [hear_next]
+  claim never uses Link.receive except [open_job, hear_next]
 
   // The job is only called done when the table has reported its last segment cut.
   claim before print_done(stream) { stream.last_cut == segments.size }
@@ -49,6 +49,8 @@ pub fn send_job(address: settings.Peer, segments: [Segment], patience: Duration)
   job = path.identify(segments)
   var stream = Stream(job.segments), outage: Outage? = none
   loop {
+    invariant has_only_asked_for(job, stream.sheet)
+
     var was_opened = false
     send_on_one_connection(address, job, segments, edit stream, edit was_opened) catch e {
       stream.lose_connection()
@@ -59,6 +61,13 @@ pub fn send_job(address: settings.Peer, segments: [Segment], patience: Duration)
     }
 
     return print_done(stream)
+  }
+}
+
+// Whether each `open` so far was for this job, and named this sheet.
+spec fn has_only_asked_for(job: Job, sheet: SheetId?) -> Bool {
+  every Link.send(_, sent) returned _ {
+    if sent is :open(open) { sheet is not none and open == Open { job, sheet } }
   }
 }
 
@@ -91,14 +100,18 @@ fn send_on_one_connection(
   proved require stream.run is none and stream.total == segments.size
 
   // The sender comes back only for the sheet that it was cutting.
-  claim before open_job(sheet: named) { named == old stream.sheet }
+  claim has_only_asked_for(job, stream.sheet)
   claim if old stream.sheet is some(sheet) { stream.sheet == sheet }
   claim stream.total == segments.size and stream.last_cut >= old stream.last_cut
   claim if succeeds { stream.last_cut == stream.total }
 
-  var to_table = open_job(address, job, stream.sheet)
+  var to_table = open_job(address, job, edit stream)
   while not stream.is_done() {
-    while send_next(edit to_table, edit stream, segments) {}
+    invariant has_only_asked_for(job, stream.sheet)
+
+    while send_next(edit to_table, edit stream, segments) {
+      invariant has_only_asked_for(job, stream.sheet)
+    }
 
     report = hear_next(edit to_table, edit stream)
     if report is :opened(_) { was_opened = true }
@@ -106,12 +119,20 @@ fn send_on_one_connection(
   }
 }
 
-fn open_job(address: settings.Peer, job: Job, sheet: SheetId?) -> Link fails link.Error {
-  claim before Link.send(_, request) { request is :open(open) and open.sheet == sheet }
-  claim if succeeds { Link.send returned _ }
+// A busy table doesn't name its sheet, so the sender finds that out first. Otherwise one that was
+// waiting its turn would take whichever sheet came next.
+fn open_job(address: settings.Peer, job: Job, edit stream: Stream) -> Link fails link.Error {
+  claim before Stream.settle_on(_, sheet) {
+    last Link.ask returned status and status.sheet == sheet
+  }
+
+  claim if succeeds {
+    Link.send(request: :open(Open { job, sheet: stream.sheet })) returned _
+  }
 
   var to_table = link.connect(address)
-  to_table.send(:open(Open { job, sheet }))
+  if stream.sheet is none { stream.settle_on(to_table.ask(:status).sheet) }
+  to_table.send(:open(Open { job, sheet: stream.sheet }))
   to_table
 }
 

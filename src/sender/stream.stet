@@ -32,7 +32,8 @@ pub type Stream {
 
   // Only the table's reports say which sheet this is, or what has been cut.
   claim every method { @total == old @total }
-  claim every method except [hear, catch_up] { @sheet == old @sheet and @last_cut == old @last_cut }
+  claim every method except [hear, settle_on] { @sheet == old @sheet }
+  claim every method except [hear, catch_up] { @last_cut == old @last_cut }
 
   // Nothing is sent, or counted as cut, until the table has named its sheet.
   claim if @sheet is none { @run is none and @last_cut == 0 }
@@ -44,6 +45,14 @@ pub fn Stream.new(total: Count) -> Stream {
   claim result.total == total and result.sheet is none
 
   Stream { total }
+}
+
+// Ties the job to the sheet that's on the table, before asking to cut it.
+pub fn Stream.settle_on(edit self, sheet: SheetId) {
+  proved require @sheet is none
+  claim @sheet == sheet and @run is none
+
+  @sheet = sheet
 }
 
 pub fn Stream.is_done(self) -> Bool {
