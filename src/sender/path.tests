@@ -11,6 +11,11 @@ test "a file from Windows reads the same" {
   expect described("\u{feff}move 0 0\r\ncut 1 2\r\n") == ["0,0 -> 1,2"]
 }
 
+test "steps aren't lost in a comment that ends with a bare carriage return" {
+  expect parse("move 0 0\ncut 1 1\n# The hole\rmove 9 9\ncut 9 8\n") fails :bad_line(3, _)
+  expect parse("move 0 0\ncut 1 1\n# The outline\rcut 2 2\rcut 3 3\r") fails :bad_line(3, _)
+}
+
 test "a mistake is reported with its line" {
   expect parse("cut 1 1") fails :bad_line(1, :no_start)
   expect parse("move 0 0\n\n{each("cut 1", "cut 1 2 3", "arc 1 2")}") fails :bad_line(
