@@ -34,6 +34,38 @@ test "any segments can be written to a file and read back" (first: Segment, rest
   expect parse(lines.join("")) == segments
 }
 
+// All that Unicode counts as the end of a line.
+table Ending      | characters: Str {
+  line_feed       | "\n"
+  windows         | "\r\n"
+  carriage_return | "\r"
+  vertical_tab    | "\u{b}"
+  form_feed       | "\u{c}"
+  next_line       | "\u{85}"
+  line_separator  | "\u{2028}"
+  paragraph       | "\u{2029}"
+}
+
+test "however its lines end, a file is read in full or refused" (
+  cuts: List<(Point, Bool)>,
+  odd_line: u8,
+) {
+  ending = each(Ending.all)
+  var text = "move 0 0\ncut 1 1\n", points: List<Point> = [Point { x: 1, y: 1 }]
+  for i, (to, has_comment) in cuts {
+    text.add("cut {to.x} {to.y}{if has_comment { " # Ø 10" } else { "" }}")
+    text.add(if i == Int(odd_line) % cuts.size { ending.characters } else { "\n" })
+    points.push(to)
+  }
+
+  segments = parse(text) catch _ {
+    expect ending is not :line_feed | :windows
+    return
+  }
+
+  expect segments.map(segment => segment.to) == points
+}
+
 test "a job's identity follows its segments, and not how they're written" {
   job = job_in("move 0 0\ncut 1 2")
   expect job == job_in("# v2\nmove 9 9\nmove 0 0\ncut 1.0 2.000\n")
