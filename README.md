@@ -37,7 +37,9 @@ table has a blank sheet.
 ## Job files
 Each line is `move X Y`, which positions the torch, or `cut X Y`, which is one straight segment from
 where the torch is. Positions are millimeters from -100000 to 100000, with up to three decimal
-places. `#` begins a comment. A job is known by a hash of its segments, and not by its file's name.
+places. `#` begins a comment. A file has to be UTF-8, and its lines end with LF or CR LF. One with
+another kind of line break inside a line is refused. A job is known by a hash of its segments, and
+not by its file's name.
 
 ## The protocol
 A frame is a two-byte big-endian size, at most 512, and then a JSON object whose `type` names the

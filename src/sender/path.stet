@@ -8,6 +8,7 @@ import /share/protocol { Job }
 pub table Problem | message: LogLine {
   not_a_step      | "expected `move X Y` or `cut X Y`"
   bad_number      | "expected millimeters from -100000 to 100000, with at most three decimal places"
+  odd_line_break  | "expected each line to end with LF or CR LF"
   no_start        | "a cut needs a move before it, to say where it starts"
 }
 
@@ -34,6 +35,9 @@ pub fn parse(text: Str) -> List<Segment> fails Error {
 }
 
 fn add_step(edit segments: List<Segment>, edit torch: Point?, line: Str) fails Problem {
+  // Editors disagree on whether such a break ends the line, and so on where a comment ends.
+  if line.trim().chars.any(c => is_line_break(c)) { fail :odd_line_break }
+
   (step, _) = line.cut('#')
   match step.words().list() {
     [] => {}
@@ -45,6 +49,10 @@ fn add_step(edit segments: List<Segment>, edit torch: Point?, line: Str) fails P
     }
     else => fail :not_a_step
   }
+}
+
+fn is_line_break(c: Char) -> Bool {
+  c is '\r' | '\u{b}' | '\u{c}' | '\u{85}' | '\u{2028}' | '\u{2029}'
 }
 
 fn parse_point(x: Str, y: Str) -> Point fails Problem {

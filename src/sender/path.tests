@@ -12,8 +12,8 @@ test "a file from Windows reads the same" {
 }
 
 test "steps aren't lost in a comment that ends with a bare carriage return" {
-  expect parse("move 0 0\ncut 1 1\n# The hole\rmove 9 9\ncut 9 8\n") fails :bad_line(3, _)
-  expect parse("move 0 0\ncut 1 1\n# The outline\rcut 2 2\rcut 3 3\r") fails :bad_line(3, _)
+  rest = each("# The hole\rmove 9 9\ncut 9 8\n", "# The outline\rcut 2 2\rcut 3 3\r")
+  expect parse("move 0 0\ncut 1 1\n{rest}") fails :bad_line(3, :odd_line_break)
 }
 
 test "a mistake is reported with its line" {
