@@ -26,6 +26,8 @@ fn close(id: LinkId) {
 }
 
 pub fn handle_connection(edit connection: listener.Connection) {
+  claim never uses State.new  // A fresh state would forget the cuts, and end a flameout.
+
   serve_client(edit connection) catch e {
     match e {
       Refusal(reason) => connection.send(Report.refused(Refused { reason }).frame())
@@ -130,6 +132,10 @@ fn handle_sender_request(link: LinkId, request: Request) {
 }
 
 fn read_request(edit connection: listener.Connection) -> Request {
+  // It's the first request that was taken, so none is made up or passed over.
+  claim if succeeds { last take_request returned some(taken) and taken == result }
+  claim before take_request { take_request never returned some(_) }
+
   loop {
     if take_request(edit connection) is some(request) { return request }
     connection.fill_buffer()

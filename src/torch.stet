@@ -27,6 +27,8 @@ pub fn run(speed: Speed, take faults: Faults) {
     last State.finish_cut(_, counted) returned true and counted == cut
   }
 
+  claim never uses State.new  // A fresh state would forget the cuts, and end a flameout.
+
   while changed.wait_for_item(() => state.read(now => now.machine.under_torch())) is :ok(cut) {
     time = time_to_cut(cut.segment, speed)
     if faults.flameouts.any(at => at == cut.number) {

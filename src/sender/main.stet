@@ -34,6 +34,7 @@ claim never uses link.Link.send except [sending.send_job, operator.run]
 // The exit code is 2 for a bad option or job file, and 1 for any other failure.
 fn main() -> u8 {
   claim operator.run.calls.size + sending.send_job.calls.size <= 1
+  claim every send returned code { result == code }
 
   Options { address, command } = cli.read<Options>("sender") catch e { return cli.report(e) }
   match command {

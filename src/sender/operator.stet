@@ -19,6 +19,7 @@ pub fn run(address: settings.Peer, command: Command) fails link.Error {
     request == :command(Operate { command: :status }) or link.Link.receive returned :status(_)
   }
 
+  claim link.connect.calls.size <= 1
   claim if succeeds { link.Link.ask(command: command) returned _ }
 
   var to_table = link.connect(address)
