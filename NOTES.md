@@ -7,7 +7,14 @@
 - **What becomes of the segment that the torch was partway through?** It isn't finished, so it's cut
   again from its start.
 - **Does progress have to outlast the table's own process?** The spec doesn't ask for it, so a table
-  that restarts has a blank sheet. A sender that was cutting notices, and stops.
+  that restarts has a blank sheet and no flameout. A sender that was running notices, and stops. But
+  a new `send` begins at segment 1, and cuts the old metal again if it's still there. The table could
+  save its progress, or take no job after it starts until the operator gives `new-sheet`.
+- **Should `resume` name the flameout that it's for?** It ends whichever one it finds. So if two
+  operators answer one flameout, and the arc goes out again between them, the second ends one that
+  nobody has seen.
+- **Should a job go on while the sender can't print?** If its output is held up, as by a pager, it
+  stops answering pings, and the torch stops until it can print again. It could drop lines instead.
 
 ## Rules that must always hold
 1. No segment of my job is skipped, even one that was acknowledged and never reached the torch.
@@ -31,4 +38,7 @@
   arrive for up to ten seconds. After that, `status` shows whether it took effect.
 - Each `--flameout-at` and `--drop-at` happens once in a run of the table, and not once for each sheet.
 - A job file with a mistake, or with no cuts, is refused before anything is sent.
-- Moves take no time, and a cut of no length is allowed.
+- A sheet belongs to the first job that's opened on it, so it takes `scrap` to change the job, even
+  if nothing has been finished.
+- Moves take no time, and a cut of no length is allowed. Any other cut can take up to a millisecond
+  longer than `--speed` says, which shows in a job of very short ones.

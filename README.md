@@ -20,19 +20,19 @@ Send a job from a second terminal, and when it reports the flameout, resume from
 
 | Sender command | What it does |
 |-|-|
-| `send FILE` | Cuts the job, or what's left of it, so it's safe to run again. If the table is away or busy, it keeps trying for `--retry-for` (a minute) |
+| `send FILE` | Cuts the job, or what's left of it, so it's safe to run again, unless the table has restarted. If the table is away or busy, it keeps trying for `--retry-for` (a minute) |
 | `status` | Shows what the table is doing |
 | `resume` | Carries on after a flameout |
 | `flameout` | Puts the arc out now |
 | `new-sheet` | Puts on a blank sheet once the job is finished. Each job needs one |
 | `scrap` | The same, but gives up an unfinished job |
 
-It exits with 2 for a bad option or job file, and 1 for any other failure. The table's `--buffer` is
-8 segments by default and at most 256, and its `--speed` is 50 mm/s. `--flameout-at` and `--drop-at`
-can be repeated.
+It exits with 2 for a bad option or job file, 101 if it did its work but couldn't write its output,
+and 1 for any other failure. The table's `--buffer` is 8 segments by default and at most 256, and
+its `--speed` is 50 mm/s. `--flameout-at` and `--drop-at` can be repeated.
 
 There's no sign-in, so anyone who can reach the table can operate it. It saves nothing: a restarted
-table has a blank sheet.
+table has a blank sheet, so change the metal before you send a job again.
 
 ## Job files
 Each line is `move X Y`, which positions the torch, or `cut X Y`, which is one straight segment from
@@ -122,6 +122,8 @@ say that nothing panics.
   outages and races, and each alone against a peer that misbehaves. test/run.py runs the real builds
   through a relay that counts credits for itself and drops connections in mid-frame.
 - That each request is acted on and each report goes out promptly.
+- That `state.change`, the few lines between the callers and the table's rules, keeps each change.
+- That the table hangs up before a command that was held up can reach it.
 - The torch's timing, that it stops at an interruption, and the planned faults.
 - Reading job files, that an edited path gets another id, and that a restarted table has another
   sheet. Those last two rest on a hash and on a random number.
