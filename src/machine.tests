@@ -2,16 +2,23 @@ import /share/samples { ack, credit, cut, delivery, flameout, job_of, started }
 
 const opened: Report = :opened(Opened { sheet: 7 })
 
-// A table with room for two segments, which has been sent the first `sent` of a job.
+// A table with room for two segments, on which the operator has put sheet 7.
+fn with_blank_sheet() -> Machine {
+  var machine = Machine(2, 6)
+  machine.change_sheet(may_scrap: false)
+  machine
+}
+
+// The same, once it has been sent the first `sent` of a job.
 fn cutting(segments: Count, sent: Count) -> Machine {
-  var machine = Machine(2, 7)
+  var machine = with_blank_sheet()
   _ = machine.open(Open { job: job_of(segments) })
   for number in 1..=sent { _ = machine.receive(delivery(0, number)) }
   machine
 }
 
 test "each cut earns a credit, until the job needs no more" {
-  var machine = Machine(2, 7)
+  var machine = with_blank_sheet()
   expect machine.open(Open { job: job_of(3) }) == [opened, started(0, 0), credit(0, 2)]
   expect machine.receive(delivery(0, 1)) == [ack(1)]
   expect machine.receive(delivery(0, 2)) == [ack(2)]

@@ -10,9 +10,18 @@ import /share/samples { ack, credit, cut, delivery, flameout, job_of, started }
 with scenarios
 
 // The table has room for two segments, and takes a second to cut each.
-fn with_table(faults: [Str] = [], scene: fn()) {
+fn with_new_table(faults: [Str] = [], scene: fn()) {
   settings: List<Str> = ["--listen", "127.0.0.1:8090", "--buffer", "2"]
   scenarios.run(main, settings: settings + faults, scene)
+}
+
+// The same, once the operator has put on a blank sheet.
+fn with_table(faults: [Str] = [], scene: fn()) {
+  with_new_table(faults, () => {
+    expect operate(:new_sheet) is [:status(_)]
+    close("operator")
+    scene()
+  })
 }
 
 fn reports_in(bytes: [u8]) -> List<Report> {

@@ -19,7 +19,7 @@ const each_cut_once: List<Text> = [
 ]
 
 // The table has room for three segments.
-fn with_shop(faults: [Str] = [], scene: fn()) {
+fn with_new_shop(faults: [Str] = [], scene: fn()) {
   settings: List<Str> = ["--listen", "0.0.0.0:8090", "--buffer", "3"]
   scenarios.run(
     simulator.main,
@@ -30,6 +30,14 @@ fn with_shop(faults: [Str] = [], scene: fn()) {
       scene()
     },
   )
+}
+
+// The same, once the operator has put on a blank sheet.
+fn with_shop(faults: [Str] = [], scene: fn()) {
+  with_new_shop(faults, () => {
+    expect run("new-sheet") == printed("idle; blank sheet")
+    scene()
+  })
 }
 
 fn run(command: Str) -> CommandResult {

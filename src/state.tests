@@ -2,6 +2,7 @@ import /share/samples { ack, credit, delivery, job_of, started }
 
 test "a connection that has been let go can't touch the next sender's job" {
   var state = State(2, 7)
+  _ = state.run(:new_sheet)
   first = state.open(Open { job: job_of(5) })
   state.receive(first, delivery(0, 1))
   state.drop_sender()
@@ -18,6 +19,7 @@ test "a connection that has been let go can't touch the next sender's job" {
 
 test "a cut that was interrupted doesn't count, even once its segment has been sent again" {
   var state = State(2, 7)
+  _ = state.run(:new_sheet)
   link = state.open(Open { job: job_of(5) })
   state.receive(link, delivery(0, 1))
   _ = state.run(:flameout)

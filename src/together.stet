@@ -96,8 +96,13 @@ spec fn acks_are_due(reports: [Report], stream: Stream) -> Bool {
   }
 }
 
+// It begins once the operator has put on a blank sheet.
 pub fn Shop.new(job: Job, capacity: Capacity, sheet: SheetId) -> Shop {
-  Shop { job, state: State(capacity, sheet), stream: Stream(job.segments) }
+  claim succeeds
+
+  var state = State(capacity, sheet)
+  _ = state.run(:new_sheet)
+  Shop { job, state, stream: Stream(job.segments) }
 }
 
 pub fn Shop.ask_status(edit self) {

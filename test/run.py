@@ -43,6 +43,7 @@ def table(*options):
         while not any(line.startswith("listening") for line in lines_of("table.log")):
             assert time.monotonic() < deadline, "the table didn't start"
             time.sleep(0.05)
+        operate("new-sheet")
         yield
         process.terminate()
         assert process.wait(10) == 0, "the table didn't stop cleanly"
@@ -50,6 +51,10 @@ def table(*options):
 
 def sender(port, *arguments):
     return [SENDER, "--table", f"127.0.0.1:{port}", *arguments]
+
+
+def operate(command):
+    return subprocess.run(sender(PORT, command), check=True, capture_output=True, text=True).stdout
 
 
 def write_job(size):
@@ -101,7 +106,7 @@ def relay(client, byte_limit):
                 elif kind == "refused":
                     assert message["reason"] == "busy", message
                 elif kind == "flameout":
-                    subprocess.run(sender(PORT, "resume"), check=True, capture_output=True)
+                    operate("resume")
 
 
 def test_rough_job():

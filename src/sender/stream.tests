@@ -110,6 +110,7 @@ test "whatever interrupts a job, each segment is cut once and in order" (
   steps: List<(Event, Rounds)>,
 ) {
   var shop = Shop {}
+  shop.machine.change_sheet(may_scrap: false)
   shop.play(:reconnect)
   for (event, rounds) in steps {
     shop.play(event)
