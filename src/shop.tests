@@ -234,6 +234,20 @@ test "a sender stops if the table comes back with another sheet" {
   })
 }
 
+test "a job that's sent again after a restart doesn't cut the same metal again" {
+  with_shop(() => {
+    _ = start_sending()
+    wait(2.5s)
+    since = checkpoint()
+    kill()
+    start([])
+
+    again = run("send steps.cut")
+    expect cuts_since(since) == []
+    expect again.exit_code == 1
+  })
+}
+
 test "a sender stops if its sheet was scrapped while it was cut off" {
   with_shop(() => {
     job = start_sending()
