@@ -8,6 +8,7 @@ pub type Capacity = Int where 1 <= it <= protocol.max_buffer_size
 pub type Machine {
   pub readonly capacity: Capacity,
   pub readonly sheet: SheetId,
+  pub readonly is_sheet_known: Bool = false,  // At a start, it may already have cuts in it.
   pub readonly job: Job? = none,
   pub readonly last_cut: Count = 0,
   pub readonly has_sender: Bool = false,
@@ -36,6 +37,13 @@ pub type Machine {
     } else {
       0
     }
+
+  // Nothing is cut in an unknown sheet, and nothing is waiting to be.
+  claim @is_sheet_known or (@job is none and not @has_sender and @finished.is_empty())
+  claim @is_sheet_known or @buffer.is_empty()
+
+  // Only the operator makes the sheet known, and then it stays known.
+  claim every method except [change_sheet] { @is_sheet_known == old @is_sheet_known }
 
   // Only the operator ends a flameout.
   claim every method except [resume] {
@@ -68,7 +76,7 @@ fn segments_in(job: Job?) -> Count {
 
 pub fn Machine.new(capacity: Capacity, sheet: SheetId) -> Machine {
   claim result.capacity == capacity and result.sheet == sheet and result.job is none
-  claim not result.has_sender and not result.is_flamed_out
+  claim not result.is_sheet_known and not result.has_sender and not result.is_flamed_out
 
   Machine { capacity, sheet }
 }
@@ -229,9 +237,20 @@ pub fn Machine.resume(edit self) -> List<Report> fails Refusal {
 // can't cut the same metal twice.
 pub fn Machine.change_sheet(edit self, may_scrap: Bool) fails Refusal {
   claim succeeds == (not old @has_sender and (may_scrap or old @last_cut == segments_in(old @job)))
-  claim if succeeds { @sheet != old @sheet and @job is none } else { identical(self, old self) }
+  claim if succeeds {
+    @sheet != old @sheet and @is_sheet_known and @job is none
+  } else {
+    identical(self, old self)
+  }
 
   if @has_sender { fail :busy }
   if @last_cut < segments_in(@job) and not may_scrap { fail :unfinished }
-  self = Machine { ..self, sheet: @sheet + 1, job: none, last_cut: 0, finished: proof_only([]) }
+  self = Machine {
+    ..self,
+    sheet: @sheet + 1,
+    is_sheet_known: true,
+    job: none,
+    last_cut: 0,
+    finished: proof_only([]),
+  }
 }

@@ -414,3 +414,47 @@ test "whatever the order of mishaps, a flameout holds and a finished job has all
     expect cuts_since(since) == each_cut_once
   })
 }
+
+type Step = send | kill_senders | restart | send_while_down | flameout | resume | new_sheet | scrap
+type Steps = List<(Tenths, Step)> where it.size <= 8
+
+// The metal changes only when the operator says so, and not when the table starts.
+test "however often the table starts, it cuts only metal that was called blank, and only once" (
+  steps_taken: Steps,
+) {
+  with_new_shop(() => {
+    var jobs = List<HostProcess>(), this_metal = checkpoint()
+    var unknown_since: Checkpoint? = checkpoint()
+    for (tenths, step) in steps_taken {
+      match step {
+        :send => jobs.push(start_sending())
+        :kill_senders => for job in jobs { job.signal(:kill) }
+        :restart | :send_while_down => {
+          kill()
+          unknown_since = checkpoint()
+          if step is :send_while_down { jobs.push(start_sending()) }
+          wait(100ms * tenths)
+          start([])
+        }
+        :flameout | :resume => _ = run(step.name)
+        :new_sheet | :scrap => if run(step.name.replace("_", "-")).exit_code == 0 {
+          (this_metal, unknown_since) = (checkpoint(), none)
+        }
+      }
+
+      wait(1s + 200ms * tenths)
+      cuts = cuts_since(this_metal)
+      expect cuts == each_cut_once.first_items(cuts.size)
+      if unknown_since is some(since) { expect cuts_since(since) == [] }
+    }
+
+    // None of that stops the next sheet from being cut.
+    for job in jobs { job.signal(:kill) }
+    wait(1s)
+    _ = run("resume")
+    expect run("scrap") == printed("idle; blank sheet")
+    since = checkpoint()
+    expect run("send steps.cut").exit_code == 0
+    expect cuts_since(since) == each_cut_once
+  })
+}

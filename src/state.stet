@@ -48,6 +48,7 @@ pub type State {
   // No connection and no torch ends a flameout or changes the sheet, and only the torch cuts.
   claim every method except [run] {
     @machine.sheet == old @machine.sheet
+      and @machine.is_sheet_known == old @machine.is_sheet_known
       and (@machine.is_flamed_out or not old @machine.is_flamed_out)
   }
 
@@ -72,6 +73,8 @@ pub spec fn State.serves(self, link: LinkId) -> Bool {
 }
 
 pub fn State.new(capacity: Capacity, sheet: SheetId) -> State {
+  claim not result.machine.is_sheet_known
+
   State { machine: Machine(capacity, sheet) }
 }
 
@@ -218,6 +221,10 @@ pub fn State.run(edit self, command: Command) -> Status {
   }
 
   claim if command is :flameout and not was.is_flamed_out { @machine.epoch > was.epoch }
+
+  // Only a blank sheet makes the sheet known.
+  claim @machine.is_sheet_known
+    == (was.is_sheet_known or (succeeds and command is :new_sheet | :scrap))
 
   // No command loses a cut, unless it takes the sheet off for good.
   claim if succeeds and command is :new_sheet | :scrap {
