@@ -13,26 +13,31 @@ that it finishes.
 
     tmp/table --listen 127.0.0.1:7000 --speed 200 --flameout-at 6 --drop-at 11
 
-Send a job from a second terminal, and when it reports the flameout, resume from a third.
+From a second terminal, say that the sheet is blank and send a job. When it reports the flameout,
+resume from a third.
 
+    tmp/sender --table 127.0.0.1:7000 new-sheet
     tmp/sender --table 127.0.0.1:7000 send jobs/bracket.cut
     tmp/sender --table 127.0.0.1:7000 resume
 
 | Sender command | What it does |
 |-|-|
-| `send FILE` | Cuts the job, or what's left of it, so it's safe to run again, unless the table has restarted. If the table is away or busy, it keeps trying for `--retry-for` (a minute) |
+| `send FILE` | Cuts the job, or what's left of it, so it's safe to run again. If the table is away or busy, it keeps trying for `--retry-for` (a minute) |
 | `status` | Shows what the table is doing |
 | `resume` | Carries on after a flameout |
 | `flameout` | Puts the arc out now |
-| `new-sheet` | Puts on a blank sheet once the job is finished. Each job needs one |
+| `new-sheet` | Puts on a blank sheet once the job is finished. Each job needs one, including the first after the table starts |
 | `scrap` | The same, but gives up an unfinished job |
 
 It exits with 2 for a bad option or job file, 101 if it did its work but couldn't write its output,
 and 1 for any other failure. The table's `--buffer` is 8 segments by default and at most 256, and
 its `--speed` is 50 mm/s. `--flameout-at` and `--drop-at` can be repeated.
 
-There's no sign-in, so anyone who can reach the table can operate it. It saves nothing: a restarted
-table has a blank sheet, so change the metal before you send a job again.
+The table saves nothing, so whenever it starts, its sheet is unknown. The commands then print
+`sheet unknown`, and `send` exits with 1 at once, until you put on a blank sheet and give `new-sheet`
+or `scrap`. No option skips this. A job that a restart interrupted can't be picked up.
+
+There's no sign-in, so anyone who can reach the table can operate it.
 
 ## Job files
 Each line is `move X Y`, which positions the torch, or `cut X Y`, which is one straight segment from
@@ -66,8 +71,8 @@ on a silent client, so a command that's then held up on its way is never run. A 
 | `cut` | `number` | The segment has been fully cut |
 | `flameout` | `last_cut` | The buffer and all credits are gone. `start` follows when the operator resumes |
 | `ping` | | Sent each second. Either side hangs up after five seconds of silence |
-| `status` | `sheet`, `job`, `last_cut`, `buffered`, `has_sender`, `is_flamed_out` | How the table stands |
-| `refused` | `reason` | The table then hangs up |
+| `status` | `sheet`, `is_sheet_known`, `job`, `last_cut`, `buffered`, `has_sender`, `is_flamed_out` | How the table stands |
+| `refused` | `reason` | The table then hangs up. An `open` gets `other_sheet` if it names another sheet, or else `unknown_sheet` if the sheet is unknown |
 
 ## What's proved
 Of the table's rules, in src/machine.stet and src/state.stet:
@@ -78,13 +83,17 @@ Of the table's rules, in src/machine.stet and src/state.stet:
   buffer stays empty until `resume`, which is the only command that ends one.
 - A sender's reports begin with an `opened` that names the real sheet. They're whole and in order,
   and add up to the table's real cuts, buffer and credits. src/tally.stet says what that means.
-- A free table accepts a sender unless its job has another id or length than the sheet's, or it
-  names another sheet. Only `new-sheet` and `scrap` change the sheet, and never under a sender.
+- A new table's sheet is unknown, and an unknown sheet gets no job and no cut. Only `new-sheet` and
+  `scrap` make it known, and then it stays known.
+- A free table with a known sheet accepts a sender unless its job has another id or length than the
+  sheet's, or it names another sheet. Only `new-sheet` and `scrap` change the sheet, and never under
+  a sender.
 - A connection that the table has let go can't deliver a segment, take reports or stop the next
   sender.
 
 Of its connections and its torch, in src/talk.stet, src/torch.stet and src/main.stet:
-- The table runs only the command that a client has just sent, so it never resumes by itself.
+- The table runs only the command that a client has just sent, so it never resumes by itself, or
+  takes a sheet for blank.
 - A sender's connection acts only for itself, and delivers only the segment that it has just read.
   It writes out all the reports that it takes, or else it ends. Ending lets go of the table.
 - Only the torch counts a cut, and only after its wait for that segment has come to its end. The
@@ -108,8 +117,8 @@ Of the two sets of rules together, in src/together.stet, for any order of events
 - They never both wait for the other, unless there's a flameout or the job is done.
 
 That last proof is of a model, which runs the real rules with a queue each way in place of TCP. It
-has one sender and one sheet, and both ends learn of a dropped connection at the same time. It
-doesn't say that a job ever finishes.
+has one sender and one sheet, which starts out blank. The table doesn't restart, and both ends learn
+of a dropped connection at the same time. It doesn't say that a job ever finishes.
 
 A message also reads back as it was written, and each one that's read is the next frame.
 
@@ -118,9 +127,9 @@ say that nothing panics.
 
 ## What's only tested
 - That the two real programs finish a job together, including with a second sender, a changed
-  sheet, or a drop that only one end has noticed. Tests run both on a simulated network with kills,
-  outages and races, and each alone against a peer that misbehaves. test/run.py runs the real builds
-  through a relay that counts credits for itself and drops connections in mid-frame.
+  sheet, a restart, or a drop that only one end has noticed. Tests run both on a simulated network
+  with kills, outages and races, and each alone against a peer that misbehaves. test/run.py runs the
+  real builds through a relay that counts credits for itself and drops connections in mid-frame.
 - That each request is acted on and each report goes out promptly.
 - That `state.change`, the few lines between the callers and the table's rules, keeps each change.
 - That the table hangs up before a command that was held up can reach it.

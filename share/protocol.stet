@@ -32,7 +32,8 @@ pub type Request = open(Open) | segment(Delivery) | pong | command(Operate)
 
 pub Request is Json { tag = :member("type") }
 
-// Asks to cut a job. It's refused if it names a sheet that's no longer on the table.
+// Asks to cut a job. It's refused if it names a sheet that's no longer on the table, or else if the
+// sheet is unknown.
 pub data Open { job: Job, sheet: SheetId? = none }
 
 // One segment, which spends one credit of that epoch.
@@ -73,6 +74,7 @@ pub data Flameout { last_cut: Count }
 
 pub data Status {
   sheet: SheetId,
+  is_sheet_known: Bool,  // False from the table's start until `new_sheet` or `scrap`.
   job: Job?,
   last_cut: Count,
   buffered: Count,
@@ -91,6 +93,7 @@ pub table Refusal | message: LogLine {
   busy            | "a sender is using the table"
   other_job       | "the sheet on the table belongs to another job"
   other_sheet     | "the sheet has been changed, or the table has restarted"
+  unknown_sheet   | "the table doesn't know what has been cut; put on a blank sheet and give `new-sheet`"
   not_flamed_out  | "there's no flameout to resume from"
   unfinished      | "the job on this sheet isn't finished"
 }

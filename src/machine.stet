@@ -83,8 +83,9 @@ pub fn Machine.new(capacity: Capacity, sheet: SheetId) -> Machine {
 
 // Gives the table to a sender, and tells it where to pick up.
 pub fn Machine.open(edit self, request: Open) -> List<Report> fails Refusal {
-  spec is_for_this_sheet = (old @job is none or old @job == request.job)
-    and (request.sheet is none or request.sheet == old @sheet)
+  spec names_no_other_sheet = request.sheet is none or request.sheet == old @sheet
+  spec is_for_this_sheet =
+    old @is_sheet_known and names_no_other_sheet and (old @job is none or old @job == request.job)
   claim succeeds == (not old @has_sender and is_for_this_sheet)
   claim if succeeds {
     @has_sender and @job == request.job and @last_cut == old @last_cut
@@ -100,8 +101,11 @@ pub fn Machine.open(edit self, request: Open) -> List<Report> fails Refusal {
 
   // A sender waits for a busy table, so that's only said to one that could have it afterward.
   claim (fails :busy) == (old @has_sender and is_for_this_sheet)
+  claim (fails :other_sheet) == not names_no_other_sheet
+  claim (fails :unknown_sheet) == (names_no_other_sheet and not old @is_sheet_known)
 
   if request.sheet is some(sheet) and sheet != @sheet { fail :other_sheet }
+  if not @is_sheet_known { fail :unknown_sheet }
   if @job is some(job) and job != request.job { fail :other_job }
   if @has_sender { fail :busy }
 

@@ -49,10 +49,8 @@ fn start_sending() -> HostProcess {
 }
 
 // What the torch has cut, by the table's own record.
-fn cuts_since(since: Checkpoint) -> List<Text> { cuts_in(since.output()) }
-
-fn cuts_in(output: Str) -> List<Text> {
-  output.lines().filter(line => line.contains(" -> ")).map(line => Text(line))
+fn cuts_since(since: Checkpoint) -> List<Text> {
+  since.output().lines().filter(line => line.contains(" -> ")).map(line => Text(line))
 }
 
 fn printed(line: Str) -> CommandResult { CommandResult { exit_code: 0, stdout: "{line}\n" } }
@@ -60,6 +58,9 @@ fn printed(line: Str) -> CommandResult { CommandResult { exit_code: 0, stdout: "
 fn failed(message: Str) -> CommandResult {
   CommandResult { exit_code: 1, stderr: "sender: {message}\n" }
 }
+
+const unknown_sheet =
+  "the table doesn't know what has been cut; put on a blank sheet and give `new-sheet`"
 
 test "each of the operator's commands shows how the table stands" {
   with_shop(() => {
@@ -230,7 +231,7 @@ test "a sender stops if the table comes back with another sheet" {
     expect job.wait_for_exit(10s) == 1
     expect job.stderr()
       .ends_with("sender: the sheet has been changed, or the table has restarted\n")
-    expect run("status") == printed("idle; blank sheet")
+    expect run("status") == printed("idle; sheet unknown")
   })
 }
 
@@ -244,7 +245,7 @@ test "a job that's sent again after a restart doesn't cut the same metal again" 
 
     again = run("send steps.cut")
     expect cuts_since(since) == []
-    expect again.exit_code == 1
+    expect again == failed(unknown_sheet)
   })
 }
 
@@ -358,12 +359,18 @@ test "whatever fails, no segment is skipped or cut twice in one sheet" {
     })
 
     _ = run("resume")  // The first one may have been lost.
-    expect run("send steps.cut").exit_code == 0
+    var this_metal = since
+    if since.output().contains("listening on") {
+      // The table was killed, so the job needs a new sheet.
+      expect run("send steps.cut") == failed(unknown_sheet)
+      cuts = cuts_since(since)
+      expect cuts == each_cut_once.first_items(cuts.size)
+      this_metal = checkpoint()
+      expect run("new-sheet") == printed("idle; blank sheet")
+    }
 
-    // A table that was killed starts again with a blank sheet.
-    sheets = since.output().split_text("listening on").map(output => cuts_in(output))
-    expect sheets.all(cuts => cuts == each_cut_once.first_items(cuts.size))
-    expect sheets.last() == each_cut_once
+    expect run("send steps.cut").exit_code == 0
+    expect cuts_since(this_metal) == each_cut_once
   })
 }
 

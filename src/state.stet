@@ -96,7 +96,8 @@ pub fn read<R: Owned>(look: pure fn(State) -> R uses nothing) -> R {
 // ## For the sender's connection
 
 pub fn State.open(edit self, request: Open) -> LinkId {
-  spec may_open = not old @machine.has_sender
+  spec may_open = old @machine.is_sheet_known
+    and not old @machine.has_sender
     and (old @machine.job is none or old @machine.job == request.job)
     and (request.sheet is none or request.sheet == old @machine.sheet)
   claim if may_open {
@@ -235,6 +236,7 @@ pub fn State.run(edit self, command: Command) -> Status {
 
   claim if succeeds {
     result.sheet == @machine.sheet
+      and result.is_sheet_known == @machine.is_sheet_known
       and result.job == @machine.job
       and result.last_cut == @machine.last_cut
       and result.buffered == @machine.buffer.size
@@ -256,6 +258,7 @@ pub fn State.run(edit self, command: Command) -> Status {
 fn State.status(self) -> Status {
   Status {
     sheet: @machine.sheet,
+    is_sheet_known: @machine.is_sheet_known,
     job: @machine.job,
     last_cut: @machine.last_cut,
     buffered: @machine.buffer.size,

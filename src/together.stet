@@ -34,6 +34,7 @@ pub type Shop {
       }
 
   // The rest say why.
+  claim @state.machine.is_sheet_known
   claim @state.machine.job == @job or (@state.machine.job is none and @link is none)
   claim @stream.sheet is none or @stream.sheet == @state.machine.sheet
 

@@ -16,6 +16,7 @@ const ask_status: Request = :command(Operate { command: :status })
 fn status_of(sheet: SheetId) -> Report {
   :status(Status {
     sheet,
+    is_sheet_known: true,
     job: none,
     last_cut: 0,
     buffered: 0,

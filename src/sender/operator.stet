@@ -35,6 +35,7 @@ fn torch_state(status: Status) -> Str {
 }
 
 fn progress(status: Status) -> Text {
+  if not status.is_sheet_known { return "sheet unknown" }
   job = status.job else return "blank sheet"
   "{status.last_cut} of {job.segments} cut, {status.buffered} in the buffer"
 }
