@@ -87,6 +87,28 @@ test "a frame that isn't a request is refused, and nothing after it is run" {
   })
 }
 
+test "an unknown sheet refuses a job, unless the job is for another sheet" {
+  with_new_table(() => {
+    reply = write_bytes("operator", command(:status).frame(), 100ms).bytes()
+    expect reply.contains(`"is_sheet_known":false`)
+    [:status(before)] = reports_in(reply) else panic("the table sent no status")
+
+    request = Open { job: job_of(5), sheet: before.sheet }
+    refusal = write_bytes("same", Request.open(request).frame(), 100ms).bytes()
+    expect refusal == frames.wrap(`{"type":"refused","reason":"unknown_sheet"}`)
+    expect send_bytes("any", open_frame(5)) == [refused(:unknown_sheet)]
+    expect send_bytes("next", Request.open(Open { ..request, sheet: before.sheet + 1 }).frame())
+      == [refused(:other_sheet)]
+    expect operate(:status) == [:status(before)]
+
+    _ = operate(:new_sheet)
+    expect write_bytes("operator", command(:status).frame(), 100ms)
+      .bytes()
+      .contains(`"is_sheet_known":true`)
+    expect send_bytes("late", Request.open(request).frame()) == [refused(:other_sheet)]
+  })
+}
+
 test "a segment is acknowledged when it arrives, and reported again when it has been cut" {
   with_table(() => {
     since = checkpoint()

@@ -422,6 +422,72 @@ test "whatever the order of mishaps, a flameout holds and a finished job has all
   })
 }
 
+// ## A table that has just started
+
+const bracket: [u8] = embed "../jobs/bracket.cut"
+
+fn with_bracket(scene: fn()) {
+  with_new_shop(["--speed", "2000"], () => {
+    host("desk").write_file("bracket.cut", bracket)
+    scene()
+  })
+}
+
+fn expect_refusal_at_once() {
+  since = checkpoint()
+  expect run("send bracket.cut --retry-for 1m") == failed(unknown_sheet)
+  expect checkpoint().at - since.at < 1000
+  wait(3s)
+  expect cuts_since(since) == []
+}
+
+test "a table that has just started takes no job" {
+  with_bracket(() => {
+    expect run("status") == printed("idle; sheet unknown")
+    expect_refusal_at_once()
+    expect run("status") == printed("idle; sheet unknown")
+  })
+}
+
+test "either command for a blank sheet lets the job be cut" {
+  with_bracket(() => {
+    since = checkpoint()
+    expect run(each("new-sheet", "scrap")) == printed("idle; blank sheet")
+    result = run("send bracket.cut")
+    expect result.exit_code == 0 and result.stdout.ends_with("\ndone: 15 of 15 cut\n")
+    expect cuts_since(since).map(line => Text(line.cut(':').0))
+      == List.filled_by(15, i => "cut {i + 1}")
+  })
+}
+
+test "a sender that was waiting for the table to start doesn't wait for a blank sheet" {
+  with_bracket(() => {
+    kill()
+    since = checkpoint()
+    job = host("desk").start_command("--table server:8090 send bracket.cut", program: "sender")
+    wait(1s)
+    start([])
+    expect job.wait_for_exit(2s) == 1
+    expect job.stderr() == "can't reach the table; trying again\nsender: {unknown_sheet}\n"
+
+    expect run("new-sheet") == printed("idle; blank sheet")
+    wait(3s)
+    expect run("status") == printed("idle; blank sheet")
+    expect cuts_since(since) == []
+  })
+}
+
+test "`flameout` and `resume` leave the sheet unknown" {
+  with_bracket(() => {
+    expect run("flameout") == printed("flamed out; sheet unknown")
+    expect_refusal_at_once()
+    expect run("resume") == printed("idle; sheet unknown")
+    expect_refusal_at_once()
+    expect run("flameout") == printed("flamed out; sheet unknown")
+    expect run("new-sheet") == printed("flamed out; blank sheet")
+  })
+}
+
 type Step = send | kill_senders | restart | send_while_down | flameout | resume | new_sheet | scrap
 type Steps = List<(Tenths, Step)> where it.size <= 8
 

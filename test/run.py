@@ -16,6 +16,7 @@ import time
 
 PORT = int(os.environ["PORT"])
 SENDER = os.path.join(os.environ["BIN"], "sender")
+BRACKET = os.path.join(os.path.dirname(__file__), "..", "jobs", "bracket.cut")
 TIME_LIMIT = 100  # Seconds, for each job.
 
 
@@ -35,14 +36,25 @@ def lines_of(name):
         return file.read().splitlines()
 
 
+def wait_for_line(name, start):
+    deadline = time.monotonic() + 20
+    while not any(line.startswith(start) for line in lines_of(name)):
+        assert time.monotonic() < deadline, f"{name} never said {start}"
+        time.sleep(0.05)
+
+
 @contextlib.contextmanager
-def table(*options):
+def new_table(*options):
     command = [os.environ["PROGRAM"], "--listen", f"127.0.0.1:{PORT}", *options]
     with running(command, "table.log") as process:
-        deadline = time.monotonic() + 20
-        while not any(line.startswith("listening") for line in lines_of("table.log")):
-            assert time.monotonic() < deadline, "the table didn't start"
-            time.sleep(0.05)
+        wait_for_line("table.log", "listening")
+        yield process
+
+
+@contextlib.contextmanager
+def table(*options):
+    """Runs a table that has been given a blank sheet."""
+    with new_table(*options) as process:
         operate("new-sheet")
         yield
         process.terminate()
@@ -129,6 +141,32 @@ def test_rough_job():
     assert seen == [f"flameout during {n}" for n in flameouts], seen
 
 
+def test_power_cut():
+    send = sender(PORT, "send", BRACKET)
+    with new_table("--speed", "2000", "--flameout-at", "6") as first:
+        operate("new-sheet")
+        with running(send, "sender.log") as job:
+            wait_for_line("sender.log", "flameout with 5 of 15 cut")
+            first.kill()
+            first.wait()
+            with new_table("--speed", "2000"):
+                assert job.wait(TIME_LIMIT) == 1
+                last = lines_of("sender.log")[-1]
+                assert last == "sender: the sheet has been changed, or the table has restarted", last
+
+                again = subprocess.run(send, capture_output=True, text=True, timeout=TIME_LIMIT)
+                assert again.returncode == 1 and again.stderr == (
+                    "sender: the table doesn't know what has been cut; "
+                    "put on a blank sheet and give `new-sheet`\n"
+                ), again
+                assert operate("status") == "idle; sheet unknown\n" and cuts() == []
+
+                operate("new-sheet")
+                subprocess.run(send, check=True, capture_output=True, timeout=TIME_LIMIT)
+                wait_for_line("table.log", "cut 15:")
+    assert [line.split(":")[0] for line in cuts()] == [f"cut {n}" for n in range(1, 16)], cuts()
+
+
 def test_long_job(size):
     expected = write_job(size)
     with table("--speed", "1000000000000", "--buffer", "256"):
@@ -138,4 +176,5 @@ def test_long_job(size):
 
 
 test_rough_job()
+test_power_cut()
 test_long_job(int(sys.argv[1]) if len(sys.argv) > 1 else 50_000)
