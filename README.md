@@ -132,7 +132,7 @@ say that nothing panics.
   real builds through a relay that counts credits for itself and drops connections in mid-frame.
 - That each request is acted on and each report goes out promptly.
 - That `state.change`, the few lines between the callers and the table's rules, keeps each change.
-- That the table hangs up before a command that was held up can reach it.
+- That the table hangs up on a command that stalls or trickles in, within ten seconds.
 - The torch's timing, that it stops at an interruption, and the planned faults.
 - Reading job files, that an edited path gets another id, and that a restarted table has another
   sheet. Those last two rest on a hash and on a random number.

@@ -242,6 +242,77 @@ test "when two operators resume at once, the credits are granted once" {
   })
 }
 
+// Puts the arc out, and has "client" ask for the status, as the sender does before a command.
+fn prepare_to_resume() {
+  _ = operate(:flameout)
+  expect send_bytes("client", command(:status).frame()) is [:status(_)]
+}
+
+// Sends bytes as "client", and listens for that long. Returns false if the table has hung up.
+fn stays_connected(bytes: [u8], time: Duration) -> Bool {
+  not write_bytes_until("client", bytes, time, _ => false).is_closed()
+}
+
+fn is_flamed_out() -> Bool {
+  [:status(status)] =
+    send_bytes("observer", command(:status).frame()) else panic("the table sent no status")
+  close("observer")
+  status.is_flamed_out
+}
+
+test "the table hangs up on a `resume` that trickles in" {
+  with_table(() => {
+    prepare_to_resume()
+    since = checkpoint()
+    frame = command(:resume).frame()
+    var sent = 0
+    while stays_connected(frame[sent..sent + 4], 2s) {
+      sent += 4
+      expect sent + 4 < frame.size
+    }
+
+    wait(30s - 1ms * (checkpoint().at - since.at))
+    expect is_flamed_out()
+  })
+}
+
+type Pause = Int where 1 <= it <= 70
+type Pauses = List<Pause> where it.size <= 8
+
+// Sends `resume` after those pauses, in tenths of a second, with one byte between each two.
+fn check_resume_after(pauses: Pauses) {
+  with_table(() => {
+    prepare_to_resume()
+    since = checkpoint()
+    frame = command(:resume).frame()
+    var sent = 0, is_connected = true
+    for i, tenths in pauses {
+      is_connected = is_connected and stays_connected(frame[sent..i], 100ms * tenths)
+      sent = i
+    }
+
+    if is_connected {
+      expect checkpoint().at - since.at <= 10_000
+      _ = send_bytes("client", frame[sent..])
+    } else {
+      expect checkpoint().at - since.at >= 4800
+    }
+
+    wait(30s)
+    expect is_flamed_out() == not is_connected
+  })
+}
+
+test "at any pace, a command arrives within ten seconds or the table hangs up" (pauses: Pauses) {
+  check_resume_after(pauses)
+}
+
+test "however late a command begins, the table doesn't wait 10.2 seconds for its end" {
+  silence = each(40..=70)
+  rest = 102 - silence
+  check_resume_after([silence, rest / 2, rest - rest / 2])
+}
+
 test "a sheet can't be changed under a sender, and an unfinished one has to be scrapped" {
   with_table(() => {
     _ = open("sender")
