@@ -291,20 +291,22 @@ fn check_resume_after(pauses: Pauses) {
       sent = i
     }
 
-    if is_connected {
-      expect checkpoint().at - since.at <= 10_000
-      _ = send_bytes("client", frame[sent..])
-    } else {
-      expect checkpoint().at - since.at >= 4800
-    }
+    elapsed_ms = checkpoint().at - since.at
+    if is_connected { expect elapsed_ms <= 10_000 }
+    was_answered = is_connected and send_bytes("client", frame[sent..]) is [:status(_)]
+    if elapsed_ms < 4800 { expect was_answered }
 
     wait(30s)
-    expect is_flamed_out() == not is_connected
+    expect is_flamed_out() == not was_answered
   })
 }
 
 test "at any pace, a command arrives within ten seconds or the table hangs up" (pauses: Pauses) {
   check_resume_after(pauses)
+}
+
+test "a command whose end crosses the table's hang-up is run only if it's answered" {
+  check_resume_after([1, 50])
 }
 
 test "however late a command begins, the table doesn't wait 10.2 seconds for its end" {
