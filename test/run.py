@@ -9,6 +9,7 @@ import json
 import os
 import random
 import select
+import signal
 import socket
 import subprocess
 import sys
@@ -56,7 +57,7 @@ def table(*options):
     """Runs a table that has been given a blank sheet."""
     with new_table(*options) as process:
         operate("new-sheet")
-        yield
+        yield process
         process.terminate()
         assert process.wait(10) == 0, "the table didn't stop cleanly"
 
@@ -86,6 +87,11 @@ def take_messages(pending):
     while len(pending) >= 2 and len(pending) >= (end := 2 + int.from_bytes(pending[:2], "big")):
         yield json.loads(pending[2:end])
         del pending[:end]
+
+
+def command_frame(command):
+    body = json.dumps({"type": "command", "command": command}).encode()
+    return len(body).to_bytes(2, "big") + body
 
 
 def relay(client, byte_limit):
@@ -167,6 +173,25 @@ def test_power_cut():
     assert [line.split(":")[0] for line in cuts()] == [f"cut {n}" for n in range(1, 16)], cuts()
 
 
+def test_frozen_table():
+    """A scene can't show this: there, a frozen table's time limits run out before it reads."""
+    with table() as process:
+        operate("flameout")
+        with socket.create_connection(("127.0.0.1", PORT), timeout=20) as client:
+            client.sendall(command_frame("status"))
+            assert client.recv(4096)
+            time.sleep(0.2)  # Let the table begin to wait for the next request.
+            process.send_signal(signal.SIGSTOP)
+            os.waitpid(process.pid, os.WUNTRACED)
+            client.sendall(command_frame("resume"))
+            time.sleep(10.5)
+            process.send_signal(signal.SIGCONT)
+            with contextlib.suppress(ConnectionError):
+                client.recv(4096)
+        status = operate("status")
+        assert status == "flamed out; blank sheet\n", status
+
+
 def test_long_job(size):
     expected = write_job(size)
     with table("--speed", "1000000000000", "--buffer", "256"):
@@ -177,4 +202,5 @@ def test_long_job(size):
 
 test_rough_job()
 test_power_cut()
+test_frozen_table()
 test_long_job(int(sys.argv[1]) if len(sys.argv) > 1 else 50_000)
