@@ -1,10 +1,11 @@
 // These tests run the real table on a simulated network and clock, and play its clients.
 import tasks
-import server/scenarios { checkpoint, close, send_sigterm, wait, write_bytes, write_bytes_until }
+import server/scenarios { checkpoint, close, main_host, send_sigterm, wait }
+import server/scenarios { write_bytes, write_bytes_until }
 import /share/frames
 import /share/geometry { Point, Segment }
 import /share/protocol { Command, Count, Delivery, Epoch, Open, Operate, Refusal, Refused }
-import /share/protocol { Report, Request }
+import /share/protocol { Report, Request, Status }
 import /share/samples { ack, credit, cut, delivery, flameout, job_of, started }
 
 with scenarios
@@ -253,11 +254,11 @@ fn stays_connected(bytes: [u8], time: Duration) -> Bool {
   not write_bytes_until("client", bytes, time, _ => false).is_closed()
 }
 
-fn is_flamed_out() -> Bool {
+fn table_status() -> Status {
   [:status(status)] =
     send_bytes("observer", command(:status).frame()) else panic("the table sent no status")
   close("observer")
-  status.is_flamed_out
+  status
 }
 
 test "the table hangs up on a `resume` that trickles in" {
@@ -272,7 +273,7 @@ test "the table hangs up on a `resume` that trickles in" {
     }
 
     wait(30s - 1ms * (checkpoint().at - since.at))
-    expect is_flamed_out()
+    expect table_status().is_flamed_out
   })
 }
 
@@ -297,7 +298,7 @@ fn check_resume_after(pauses: Pauses) {
     if elapsed_ms < 4800 { expect was_answered }
 
     wait(30s)
-    expect is_flamed_out() == not was_answered
+    expect table_status().is_flamed_out == not was_answered
   })
 }
 
@@ -313,6 +314,36 @@ test "however late a command begins, the table doesn't wait 10.2 seconds for its
   silence = each(40..=70)
   rest = 102 - silence
   check_resume_after([silence, rest / 2, rest - rest / 2])
+}
+
+type Seconds = Int where 0 <= it <= 40
+type SplitPoint = Int where 0 <= it <= 30
+
+// The listener's time limits leave out some time, such as while the table is frozen or its answer
+// is unacknowledged. Here the table's clock runs fast, so they leave out nine tenths of it.
+test "whatever time the listener doesn't count, a command has ten seconds" (
+  delay: Seconds,
+  split: SplitPoint,
+) {
+  order = each(Command.flameout, :resume, :new_sheet, :scrap)
+  with_table(() => {
+    if order is :resume { _ = operate(:flameout) }
+    before = table_status()
+    main_host().set_clock_speed(1000)
+
+    // A connection's age doesn't count against it.
+    for _ in 0..12 {
+      expect send_bytes("client", command(:status).frame()) == [:status(before)]
+    }
+
+    // On that clock, the last write and the next each take a second, and the network a little more.
+    frame = command(order).frame()
+    _ = send_bytes("client", frame[..split])
+    wait(100ms * delay)
+    _ = send_bytes("client", frame[split..])
+    was_run = table_status() != before
+    expect was_run == (delay < 8)
+  })
 }
 
 test "a sheet can't be changed under a sender, and an unfinished one has to be scrapped" {
