@@ -59,8 +59,10 @@ the details.
 | `command` | `command` | An operator's, on a connection with no open job. It's answered by `status` |
 
 The sender asks for `status` and waits for the answer before it gives a command. The table hangs up
-on a silent client, so a command that's then held up on its way is never run. A job begins with
-`status` too, which tells the sender the sheet to name in every `open`.
+on a client that's silent for five seconds, or takes five over one frame. It also hangs up on a
+command that it reads more than ten seconds after the connection's last one, even if it was the table
+that was held up. So a command takes effect within ten seconds of being sent, or never. A job begins
+with `status` too, which tells the sender the sheet to name in every `open`.
 
 | From the table | Fields | Meaning |
 |-|-|-|
@@ -132,7 +134,8 @@ say that nothing panics.
   real builds through a relay that counts credits for itself and drops connections in mid-frame.
 - That each request is acted on and each report goes out promptly.
 - That `state.change`, the few lines between the callers and the table's rules, keeps each change.
-- That the table hangs up on a command that stalls or trickles in, within ten seconds.
+- That a command takes effect within ten seconds or never, whether it stalls, trickles in or waits
+  for a frozen table.
 - The torch's timing, that it stops at an interruption, and the planned faults.
 - Reading job files, that an edited path gets another id, and that a restarted table has another
   sheet. Those last two rest on a hash and on a random number.
@@ -141,5 +144,6 @@ say that nothing panics.
 
 ## What's checked at run time
 - The sender checks the table's reports against what it already knows, and stops if they disagree.
+- The table checks each command's ten seconds by its own clock, just before it runs it.
 - Each message that's read is checked for its size and its ranges. That one which is written fits in
   a frame is checked on every call, and tested.

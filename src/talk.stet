@@ -6,6 +6,9 @@ import /share/frames
 import /share/protocol { Open, Refusal, Refused, Report, Request, ping_interval, silence_limit }
 import ./state { Dropped, LinkId, State }
 
+// A command that's held up for longer than this is never run.
+const command_time_limit = 10s
+
 pub const options: listener.Options = listener.Options {
   idle_timeout: silence_limit,
   request_read_timeout: silence_limit,
@@ -47,10 +50,17 @@ fn serve_client(edit connection: listener.Connection) {
     last read_request returned :open(asked) and asked == request
   }
 
+  var deadline = Clock.monotonic() + command_time_limit
   loop {
     connection.mark_idle()  // A shutdown doesn't wait for a connection that is between requests.
     match read_request(edit connection) {
       :command(operate) => {
+        // A client sends a command only once its last one has been answered, so this bounds its
+        // age. The listener's time limits don't, since they leave out time that the table has lost.
+        read_at = Clock.monotonic()
+        if read_at > deadline { fail listener.EndReason.idle }
+        deadline = read_at + command_time_limit
+
         status = state.change(now => now.run(operate.command))
         connection.send(Report.status(status).frame())
       }

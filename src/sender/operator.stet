@@ -13,8 +13,8 @@ pub fn run(address: settings.Peer, command: Command) fails link.Error {
         and link.Link.send(request: request) never called)
   }
 
-  // The table hangs up on a client that goes silent. So once it has answered, a command either
-  // arrives promptly or never does. Before that, one could be held up for any length of time.
+  // The table runs a command only within ten seconds of its last answer. Without that answer, one
+  // could be held up for any length of time.
   claim before link.Link.send(_, request) {
     request == :command(Operate { command: :status }) or link.Link.receive returned :status(_)
   }
