@@ -136,6 +136,7 @@ say that nothing panics.
 - That `state.change`, the few lines between the callers and the table's rules, keeps each change.
 - That a command takes effect within ten seconds or never, whether it stalls, trickles in or waits
   for a frozen table.
+- That the torch stops while the sender can't print, and the job goes on once it can.
 - The torch's timing, that it stops at an interruption, and the planned faults.
 - Reading job files, that an edited path gets another id, and that a restarted table has another
   sheet. Those last two rest on a hash and on a random number.

@@ -192,6 +192,36 @@ def test_frozen_table():
         assert status == "flamed out; blank sheet\n", status
 
 
+def test_held_up_output():
+    size = 20_000  # Its lines are more than a pipe holds.
+    expected = write_job(size)
+    send = sender(PORT, "send", "job.cut", "--retry-for", "2s")
+    with table("--speed", "1000000000000"):
+        with subprocess.Popen(send, stdout=subprocess.PIPE, stderr=subprocess.DEVNULL) as job:
+            try:
+                wait_for_line("table.log", "cut 1:")
+                deadline = time.monotonic() + TIME_LIMIT
+                while not (stopped := operate("status")).startswith("idle"):
+                    assert time.monotonic() < deadline, "the table never let go of the sender"
+                    time.sleep(0.2)
+                time.sleep(2.5)  # This is longer than the sender would retry for.
+                assert operate("status") == stopped and len(cuts()) < size, "the torch didn't stop"
+                *lines, last = job.communicate(timeout=TIME_LIMIT)[0].decode().splitlines()
+            finally:
+                job.kill()
+    assert job.returncode == 0 and last == f"done: {size} of {size} cut", last
+    assert cuts() == expected, "a segment was skipped or repeated"
+
+    # Each report that the sender read has its line. Those that it hadn't read when the table let go
+    # of it went with the connection, and there's at most one for each of the buffer's 8 segments.
+    stop = int(stopped.split()[1])
+    back = lines.index(f"starting at segment {stop + 1} of {size}")
+    cut_lines = [f"cut {n} of {size}" for n in range(1, size + 1)]
+    assert stop - 8 <= back - 1 <= stop, (stop, back)
+    assert lines[:back] == [f"starting at segment 1 of {size}", *cut_lines[: back - 1]]
+    assert lines[back + 1 :] == cut_lines[stop:]
+
+
 def test_long_job(size):
     expected = write_job(size)
     with table("--speed", "1000000000000", "--buffer", "256"):
@@ -203,4 +233,5 @@ def test_long_job(size):
 test_rough_job()
 test_power_cut()
 test_frozen_table()
+test_held_up_output()
 test_long_job(int(sys.argv[1]) if len(sys.argv) > 1 else 50_000)
