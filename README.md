@@ -43,8 +43,11 @@ There's no sign-in, so anyone who can reach the table can operate it.
 Each line is `move X Y`, which positions the torch, or `cut X Y`, which is one straight segment from
 where the torch is. Positions are millimeters from -100000 to 100000, with up to three decimal
 places. `#` begins a comment. A file has to be UTF-8, and its lines end with LF or CR LF. One with
-another kind of line break inside a line is refused. A job is known by a hash of its segments, and
-not by its file's name.
+another kind of line break inside a line is refused. A job file is read whole into memory, with no
+limit on its size.
+
+A job is known by a hash of its segments, and not by its file's name. The table takes the sender's
+word for that id, and doesn't check the segments against it.
 
 ## The protocol
 A frame is a two-byte big-endian size, at most 512, and then a JSON object whose `type` names the
