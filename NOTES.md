@@ -1,10 +1,7 @@
 # Notes
 
 ## Open questions about the spec
-- **Should the sender print a `cut` line for a cut that it only learns of on its return?** It doesn't.
-  Output that's held up for five seconds costs it its connection, and the reports that it hadn't yet
-  read. So up to a buffer's worth of `cut` lines can be missing just before `starting at segment`,
-  as after any dropped connection. Printing them would change the output after every drop.
+None.
 
 ## Rules that must always hold
 1. No segment of my job is skipped, even one that was acknowledged and never reached the torch.
@@ -14,10 +11,12 @@
 5. After a flameout, nothing is cut until I resume.
 6. My job never picks up from the progress of another job, or of another sheet.
 7. The sender says that my job is done only when all of it has been cut.
-8. After the table starts, nothing is cut until I've said that the sheet is blank, so a restart never
-   gets a finished segment cut again.
+8. After the table starts, nothing is cut until I've said that the sheet is blank, or the same one.
 9. A command that's held up on its way, however it's held up, takes effect within ten seconds or
    never.
+10. With `--state`, whenever the power fails, my job picks up right after the last finished segment.
+    None is skipped, and no finished one is cut again. A segment is finished once it's saved.
+11. With `--state`, a flameout ends only when I resume, even across a restart.
 
 ## Other rules
 - A dropped connection stops the torch and discards the buffer, and needs no `resume`.
@@ -25,10 +24,16 @@
 - `resume` ends whichever flameout it finds.
 - While the sender can't print, the torch stops, and the job goes on once it can. No line is dropped
   for that.
+- The sender prints no `cut` line for a cut that it only learns of on its return.
 - An `open` on an unknown sheet changes nothing. One that names another sheet is refused for that
-  first, so a sender that was running at a restart says that the sheet has been changed.
-- `flameout` and `resume` work on an unknown sheet, and leave it unknown. A flameout from before a
-  restart needs no `resume`.
+  first, so if no sheet was saved, a sender that was running at a restart says that the sheet has
+  been changed.
+- `flameout` and `resume` work on an unknown sheet, and leave it unknown. With `--state` they're
+  saved even if no sheet is. Without it, a flameout from before a restart needs no `resume`.
+- `same-sheet` holds for one run of the table, so each restart needs it again.
+- `--retry-for` covers the whole of an outage, so the time that the table was off and the wait for
+  `same-sheet` count together.
+- With `--state`, a restart ends an epoch, so a segment from before it is ignored.
 - The table serves one sender at a time. A second sender of the same job waits its turn, and one with
   another job is refused at once.
 - A sender keeps to the sheet that was on the table when it first got through. If that sheet goes,
