@@ -6,7 +6,8 @@ import ./geometry { Segment }
 // Numbers stay below 2^53, so that any JSON reader gets them exactly.
 pub const max_number = (1 << 53) - 1
 
-// Names the sheet of metal on the table. A table that restarts has a different one.
+// Names the sheet of metal on the table. A table that restarts has a different one, unless it has
+// saved its sheet.
 pub type SheetId = Int where 0 <= it <= max_number
 
 // A job's segments are numbered from 1, so the number of the last one that was cut is also how many
@@ -33,7 +34,7 @@ pub type Request = open(Open) | segment(Delivery) | pong | command(Operate)
 pub Request is Json { tag = :member("type") }
 
 // Asks to cut a job. It's refused if it names a sheet that's no longer on the table, or else if the
-// sheet is unknown.
+// sheet has another job, or else if the sheet is unknown.
 pub data Open { job: Job, sheet: SheetId? = none }
 
 // One segment, which spends one credit of that epoch.
@@ -85,17 +86,19 @@ pub data Status {
 // The table closes the connection after this.
 pub data Refused { reason: Refusal }
 
-pub table Refusal | message: LogLine {
-  malformed       | "the table didn't understand the message"
-  unexpected      | "the table didn't expect that message"
-  no_credit       | "a segment was sent without a credit"
-  out_of_order    | "a segment was sent out of order"
-  busy            | "a sender is using the table"
-  other_job       | "the sheet on the table belongs to another job"
-  other_sheet     | "the sheet has been changed, or the table has restarted"
-  unknown_sheet   | "the table doesn't know what has been cut; put on a blank sheet and give `new-sheet`"
-  not_flamed_out  | "there's no flameout to resume from"
-  unfinished      | "the job on this sheet isn't finished"
+pub table Refusal   | message: LogLine {
+  malformed         | "the table didn't understand the message"
+  unexpected        | "the table didn't expect that message"
+  no_credit         | "a segment was sent without a credit"
+  out_of_order      | "a segment was sent out of order"
+  busy              | "a sender is using the table"
+  other_job         | "the sheet on the table belongs to another job"
+  other_sheet       | "the sheet has been changed, or the table has restarted"
+  unknown_sheet     | "the table doesn't know what has been cut; put on a blank sheet and give `new-sheet`"
+  unconfirmed_sheet | "the table has restarted; check the sheet and give `same-sheet`"
+  nothing_saved     | "there's no saved sheet to confirm"
+  not_flamed_out    | "there's no flameout to resume from"
+  unfinished        | "the job on this sheet isn't finished"
 }
 
 // Whether the bytes are exactly one frame, which holds this message.

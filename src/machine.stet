@@ -2,13 +2,15 @@
 // A method that has something to tell the sender returns the reports, in order.
 import /share/protocol { Count, Credit, Delivery, Epoch, Flameout, Job, Numbered, Open }
 import /share/protocol { Opened, Refusal, Report, SheetId, Start }
+import ./record { Record, Sheet }
 
 pub type Capacity = Int where 1 <= it <= protocol.max_buffer_size
 
 pub type Machine {
   pub readonly capacity: Capacity,
   pub readonly sheet: SheetId,
-  pub readonly is_sheet_known: Bool = false,  // At a start, it may already have cuts in it.
+  pub readonly is_sheet_known: Bool = false,   // At a start, it may already have cuts in it.
+  pub readonly has_saved_sheet: Bool = false,  // The job and its cuts await the operator's word.
   pub readonly job: Job? = none,
   pub readonly last_cut: Count = 0,
   pub readonly has_sender: Bool = false,
@@ -38,12 +40,16 @@ pub type Machine {
       0
     }
 
-  // Nothing is cut in an unknown sheet, and nothing is waiting to be.
-  claim @is_sheet_known or (@job is none and not @has_sender and @finished.is_empty())
-  claim @is_sheet_known or @buffer.is_empty()
+  // An unknown sheet has only the job and the cuts that were saved, and nothing is waiting to be
+  // cut.
+  claim @is_sheet_known or @has_saved_sheet or (@job is none and @finished.is_empty())
+  claim @is_sheet_known or (not @has_sender and @buffer.is_empty())
+  claim not (@is_sheet_known and @has_saved_sheet)
 
   // Only the operator makes the sheet known, and then it stays known.
-  claim every method except [change_sheet] { @is_sheet_known == old @is_sheet_known }
+  claim every method except [change_sheet, confirm_sheet] {
+    @is_sheet_known == old @is_sheet_known and @has_saved_sheet == old @has_saved_sheet
+  }
 
   // Only the operator ends a flameout.
   claim every method except [resume] {
@@ -74,18 +80,51 @@ fn segments_in(job: Job?) -> Count {
   job?.segments else 0
 }
 
-pub fn Machine.new(capacity: Capacity, sheet: SheetId) -> Machine {
-  claim result.capacity == capacity and result.sheet == sheet and result.job is none
-  claim not result.is_sheet_known and not result.has_sender and not result.is_flamed_out
+// A table that has just started. `sheet` names its metal unless a sheet was saved.
+pub fn Machine.new(capacity: Capacity, sheet: SheetId, saved: Record = record.empty) -> Machine {
+  claim result.capacity == capacity and not result.is_sheet_known and not result.has_sender
+  claim result.is_flamed_out == saved.is_flamed_out and result.epoch == saved.next_epoch
+  claim result.has_saved_sheet == (saved.sheet is not none)
+  claim if saved.sheet is some(kept) {
+    result.sheet == kept.id and result.job == kept.job and result.last_cut == kept.last_cut
+  } else {
+    result.sheet == sheet and result.job is none
+  }
 
-  Machine { capacity, sheet }
+  // So a saved sheet waits through any number of restarts.
+  claim result.record() == saved
+
+  machine = Machine { capacity, sheet, is_flamed_out: saved.is_flamed_out, epoch: saved.next_epoch }
+  kept = saved.sheet else return machine
+  Machine {
+    ..machine,
+    sheet: kept.id,
+    has_saved_sheet: true,
+    job: kept.job,
+    last_cut: kept.last_cut,
+    finished: proof_only(range_list(1, kept.last_cut + 1)),
+  }
+}
+
+// What a restart has to find. It ends a sender's epoch just as `lose_sender` does, so losing a
+// sender leaves nothing to save.
+pub fn Machine.record(self) -> Record {
+  Record {
+    sheet: if @is_sheet_known or @has_saved_sheet {
+      Sheet { id: @sheet, job: @job, last_cut: @last_cut }
+    } else {
+      none
+    },
+    is_flamed_out: @is_flamed_out,
+    next_epoch: if @has_sender { @epoch + 1 } else { @epoch },
+  }
 }
 
 // Gives the table to a sender, and tells it where to pick up.
 pub fn Machine.open(edit self, request: Open) -> List<Report> fails Refusal {
   spec names_no_other_sheet = request.sheet is none or request.sheet == old @sheet
-  spec is_for_this_sheet =
-    old @is_sheet_known and names_no_other_sheet and (old @job is none or old @job == request.job)
+  spec is_no_other_job = old @job is none or old @job == request.job
+  spec is_for_this_sheet = old @is_sheet_known and names_no_other_sheet and is_no_other_job
   claim succeeds == (not old @has_sender and is_for_this_sheet)
   claim if succeeds {
     @has_sender and @job == request.job and @last_cut == old @last_cut
@@ -102,11 +141,18 @@ pub fn Machine.open(edit self, request: Open) -> List<Report> fails Refusal {
   // A sender waits for a busy table, so that's only said to one that could have it afterward.
   claim (fails :busy) == (old @has_sender and is_for_this_sheet)
   claim (fails :other_sheet) == not names_no_other_sheet
-  claim (fails :unknown_sheet) == (names_no_other_sheet and not old @is_sheet_known)
+  claim (fails :other_job) == (names_no_other_sheet and not is_no_other_job)
+  claim (fails :unknown_sheet)
+    == (names_no_other_sheet and not old @is_sheet_known and not old @has_saved_sheet)
+
+  // It waits for `same_sheet` too, so the same goes for that.
+  claim (fails :unconfirmed_sheet)
+    == (names_no_other_sheet and is_no_other_job and old @has_saved_sheet)
 
   if request.sheet is some(sheet) and sheet != @sheet { fail :other_sheet }
-  if not @is_sheet_known { fail :unknown_sheet }
   if @job is some(job) and job != request.job { fail :other_job }
+  if @has_saved_sheet { fail :unconfirmed_sheet }
+  if not @is_sheet_known { fail :unknown_sheet }
   if @has_sender { fail :busy }
 
   @job = request.job
@@ -237,6 +283,19 @@ pub fn Machine.resume(edit self) -> List<Report> fails Refusal {
   @announcement()
 }
 
+// The operator has checked that the metal lies just as it did when it was saved.
+pub fn Machine.confirm_sheet(edit self) fails Refusal {
+  claim if old @has_saved_sheet {
+    succeeds
+      and identical(self, Machine { ..old self, is_sheet_known: true, has_saved_sheet: false })
+  } else {
+    fails :nothing_saved and identical(self, old self)
+  }
+
+  if not @has_saved_sheet { fail :nothing_saved }
+  self = Machine { ..self, is_sheet_known: true, has_saved_sheet: false }
+}
+
 // Puts a blank sheet on the table. Nothing else forgets a job, so sending a finished one again
 // can't cut the same metal twice.
 pub fn Machine.change_sheet(edit self, may_scrap: Bool) fails Refusal {
@@ -253,6 +312,7 @@ pub fn Machine.change_sheet(edit self, may_scrap: Bool) fails Refusal {
     ..self,
     sheet: @sheet + 1,
     is_sheet_known: true,
+    has_saved_sheet: false,
     job: none,
     last_cut: 0,
     finished: proof_only([]),

@@ -96,3 +96,44 @@ test "a finished job stays finished until the sheet is changed" {
   expect machine.open(Open { job: job_of(1), sheet: 7 }) fails :other_sheet
   expect machine.open(Open { job: job_of(1) })[1..] == [started(2, 0), credit(2, 1)]
 }
+
+// ## After a restart
+
+// Sheet 99 is the one that it would have if none was saved.
+fn restarted(machine: Machine) -> Machine { Machine(2, 99, machine.record()) }
+
+test "a saved sheet waits for the operator, and then picks up after the last cut in a new epoch" {
+  var before = cutting(5, sent: 2)
+  _ = before.finish_cut()
+  var machine = restarted(before)
+  for _ in 0..each(0, 2) { machine = restarted(machine) }
+
+  expect machine.open(Open { job: job_of(6), sheet: 8 }) fails :other_sheet
+  expect machine.open(Open { job: job_of(6), sheet: 7 }) fails :other_job
+  expect machine.open(Open { job: job_of(5), sheet: 7 }) fails :unconfirmed_sheet
+  expect machine.open(Open { job: job_of(5) }) fails :unconfirmed_sheet
+  expect machine.receive(delivery(1, 2)) fails :no_credit
+
+  machine.confirm_sheet()
+  expect machine.confirm_sheet() fails :nothing_saved
+  expect machine.open(Open { job: job_of(5), sheet: 7 }) == [opened, started(1, 1), credit(1, 2)]
+  expect machine.receive(delivery(0, 2)).is_empty()
+  expect machine.receive(delivery(1, 2)) == [ack(2)]
+}
+
+test "a saved sheet with an unfinished job has to be scrapped, and is then gone for good" {
+  var machine = restarted(cutting(5, sent: 1))
+  expect machine.change_sheet(may_scrap: false) fails :unfinished
+  machine.change_sheet(may_scrap: true)
+  expect machine.confirm_sheet() fails :nothing_saved
+  expect restarted(machine).record().sheet == Sheet { id: 8, job: none, last_cut: 0 }
+}
+
+test "a flameout outlasts a restart, even if there's no sheet to save" {
+  var before = Machine(2, 7)
+  _ = before.flame_out()
+  var machine = restarted(before)
+  expect machine.is_flamed_out and machine.sheet == 99
+  expect machine.confirm_sheet() fails :nothing_saved
+  expect machine.open(Open { job: job_of(5) }) fails :unknown_sheet
+}
