@@ -43,7 +43,8 @@ pub data Delivery { epoch: Epoch, number: Count, segment: Segment }
 pub data Operate { command: Command }
 
 // `new_sheet` refuses to take off a sheet whose job is unfinished, and `scrap` doesn't.
-pub type Command = status | flameout | resume | new_sheet | scrap
+// `same_sheet` says that the metal lies just as it did when the sheet was saved.
+pub type Command = status | flameout | resume | new_sheet | scrap | same_sheet
 
 // From the table to a client.
 pub type Report =
@@ -75,7 +76,8 @@ pub data Flameout { last_cut: Count }
 
 pub data Status {
   sheet: SheetId,
-  is_sheet_known: Bool,  // False from the table's start until `new_sheet` or `scrap`.
+  is_sheet_known: Bool,  // False from the table's start until `new_sheet`, `scrap` or `same_sheet`.
+  has_saved_sheet: Bool = false,  // True while a saved sheet is waiting for one of those.
   job: Job?,
   last_cut: Count,
   buffered: Count,

@@ -26,8 +26,9 @@ claim never uses State.receive except [talk.serve_sender]
 claim never uses State.take_outbox except [talk.serve_sender]
 claim never uses State.finish_cut except [torch.run]
 
-// Only a client's command puts on a blank sheet, so no option and no code at the start can.
+// Only a client's command makes the sheet known, so no option and no code at the start can.
 claim never uses machine.Machine.change_sheet except [talk.serve_client]
+claim never uses machine.Machine.confirm_sheet except [talk.serve_client]
 
 // A connection can let go of the table only by closing its own link.
 claim never uses State.drop_sender except [State.close, torch.run]

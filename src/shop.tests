@@ -449,6 +449,16 @@ test "a table that has just started takes no job" {
   })
 }
 
+test "without `--state`, there's no sheet to confirm after a restart" {
+  with_bracket(() => {
+    _ = run("new-sheet")
+    kill()
+    start([])
+    expect run("same-sheet") == failed("there's no saved sheet to confirm")
+    expect_refusal_at_once()
+  })
+}
+
 test "either command for a blank sheet lets the job be cut" {
   with_bracket(() => {
     since = checkpoint()

@@ -4,6 +4,7 @@ import shared_state { SharedState }
 import tasks
 import /share/protocol { Command, Delivery, Open, Report, SheetId, Status }
 import ./machine { Capacity, Machine }
+import ./record { Record }
 import ./tally { Tally }
 
 pub shared port Shared = SharedState<State>
@@ -49,6 +50,7 @@ pub type State {
   claim every method except [run] {
     @machine.sheet == old @machine.sheet
       and @machine.is_sheet_known == old @machine.is_sheet_known
+      and @machine.has_saved_sheet == old @machine.has_saved_sheet
       and (@machine.is_flamed_out or not old @machine.is_flamed_out)
   }
 
@@ -72,10 +74,10 @@ pub spec fn State.serves(self, link: LinkId) -> Bool {
   @machine.has_sender and link == @latest_link
 }
 
-pub fn State.new(capacity: Capacity, sheet: SheetId) -> State {
-  claim not result.machine.is_sheet_known
+pub fn State.new(capacity: Capacity, sheet: SheetId, saved: Record = record.empty) -> State {
+  claim not result.machine.is_sheet_known and result.machine.record() == saved
 
-  State { machine: Machine(capacity, sheet) }
+  State { machine: Machine(capacity, sheet, saved) }
 }
 
 pub fn new(capacity: Capacity, sheet: SheetId) -> SharedState<State> {
@@ -210,6 +212,7 @@ pub fn State.run(edit self, command: Command) -> Status {
     :resume => was.is_flamed_out
     :new_sheet => not was.has_sender and (was.job is none or was.last_cut == was.job?.segments)
     :scrap => not was.has_sender
+    :same_sheet => was.has_saved_sheet
   }
 
   claim if fails or command is :status { identical(self, old self) }
@@ -218,14 +221,15 @@ pub fn State.run(edit self, command: Command) -> Status {
   claim @machine.is_flamed_out == match command {
     :flameout => true
     :resume => false
-    :status | :new_sheet | :scrap => was.is_flamed_out
+    :status | :new_sheet | :scrap | :same_sheet => was.is_flamed_out
   }
 
   claim if command is :flameout and not was.is_flamed_out { @machine.epoch > was.epoch }
 
-  // Only a blank sheet makes the sheet known.
-  claim @machine.is_sheet_known
-    == (was.is_sheet_known or (succeeds and command is :new_sheet | :scrap))
+  // Only the operator's word that it's blank, or the same one, makes the sheet known.
+  spec names_sheet = command is :new_sheet | :scrap | :same_sheet
+  claim @machine.is_sheet_known == (was.is_sheet_known or (succeeds and names_sheet))
+  claim @machine.has_saved_sheet == (was.has_saved_sheet and not (succeeds and names_sheet))
 
   // No command loses a cut, unless it takes the sheet off for good.
   claim if succeeds and command is :new_sheet | :scrap {
@@ -237,6 +241,7 @@ pub fn State.run(edit self, command: Command) -> Status {
   claim if succeeds {
     result.sheet == @machine.sheet
       and result.is_sheet_known == @machine.is_sheet_known
+      and result.has_saved_sheet == @machine.has_saved_sheet
       and result.job == @machine.job
       and result.last_cut == @machine.last_cut
       and result.buffered == @machine.buffer.size
@@ -250,6 +255,7 @@ pub fn State.run(edit self, command: Command) -> Status {
     :resume => @outbox.append(@machine.resume())
     :new_sheet => @machine.change_sheet(may_scrap: false)
     :scrap => @machine.change_sheet(may_scrap: true)
+    :same_sheet => @machine.confirm_sheet()
   }
 
   @status()
@@ -259,6 +265,7 @@ fn State.status(self) -> Status {
   Status {
     sheet: @machine.sheet,
     is_sheet_known: @machine.is_sheet_known,
+    has_saved_sheet: @machine.has_saved_sheet,
     job: @machine.job,
     last_cut: @machine.last_cut,
     buffered: @machine.buffer.size,

@@ -29,3 +29,18 @@ test "a cut that was interrupted doesn't count, even once its segment has been s
   expect not state.finish_cut(delivery(0, 1))
   expect state.finish_cut(delivery(1, 1))
 }
+
+test "`status` gives a saved sheet, which `same_sheet` makes known and leaves as it was" {
+  var before = State(2, 7)
+  _ = before.run(:new_sheet)
+  before.receive(before.open(Open { job: job_of(5) }), delivery(0, 1))
+  expect before.finish_cut(delivery(0, 1))
+
+  var state = State(2, 99, before.machine.record())
+  waiting = state.run(:status)
+  expect waiting.has_saved_sheet and not waiting.is_sheet_known
+  expect (waiting.sheet, waiting.job, waiting.last_cut) == (8, job_of(5), 1)
+  expect state.run(:same_sheet)
+    == Status { ..waiting, is_sheet_known: true, has_saved_sheet: false }
+  expect state.run(:same_sheet) fails :nothing_saved
+}

@@ -20,8 +20,11 @@ pub Error is Shown {
 }
 
 // Whether trying again could help. The table is busy until it notices that a connection is dead,
-// and that one may be this sender's own.
-pub fn Error.may_pass(self) -> Bool { self is :unreachable | :lost | :refused(:busy) }
+// and that one may be this sender's own. A saved sheet is unconfirmed until the operator has
+// looked.
+pub fn Error.may_pass(self) -> Bool {
+  self is :unreachable | :lost | :refused(:busy | :unconfirmed_sheet)
+}
 
 // Dropping it closes the connection.
 pub unique type Link { socket: net.Conn, connection: listener.Connection }

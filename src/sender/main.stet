@@ -21,6 +21,7 @@ type Command =
   | flameout                    // put the arc out, as a drill
   | new_sheet                   // put a blank sheet on the table, once its job is finished
   | scrap                       // put a blank sheet on the table, giving up an unfinished job
+  | same_sheet                  // after a restart, say that the saved sheet lies just as it did
 
 data Send {
   retry_for: Duration = 1m,  // how long to keep trying when the table is away or busy
@@ -44,6 +45,7 @@ fn main() -> u8 {
     :flameout => operate(address, :flameout)
     :new_sheet => operate(address, :new_sheet)
     :scrap => operate(address, :scrap)
+    :same_sheet => operate(address, :same_sheet)
   }
 }
 

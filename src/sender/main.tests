@@ -178,3 +178,21 @@ test "each command is sent as it was given, and isn't tried again if its answer 
     expect operator.stderr() == "sender: lost the connection to the table\n"
   })
 }
+
+test "a sender keeps asking for its sheet while the table waits for `same-sheet`" {
+  with_sender("send steps.cut", job => {
+    get_under_way()
+    for _ in 0..3 {
+      expect hang_up() == [open(7)]
+      expect tell([:refused(Refused { reason: :unconfirmed_sheet })]).is_empty()
+    }
+
+    expect hang_up() == [open(7)]
+    expect tell([opened, started(1, 1), credit(1, 1)]) == [sent(1, 2)]
+    expect job.stdout() == "starting at segment 1 of 3\nstarting at segment 2 of 3\n"
+    expect job.stderr().lines() == [
+      "lost the connection to the table; trying again",
+      "the table has restarted; check the sheet and give `same-sheet`; trying again",
+    ]
+  })
+}

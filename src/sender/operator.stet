@@ -35,7 +35,13 @@ fn torch_state(status: Status) -> Str {
 }
 
 fn progress(status: Status) -> Text {
+  if status.has_saved_sheet { return "sheet unknown; saved: {cuts_in_sheet(status)}" }
   if not status.is_sheet_known { return "sheet unknown" }
+  if status.job is none { return cuts_in_sheet(status) }
+  "{cuts_in_sheet(status)}, {status.buffered} in the buffer"
+}
+
+fn cuts_in_sheet(status: Status) -> Text {
   job = status.job else return "blank sheet"
-  "{status.last_cut} of {job.segments} cut, {status.buffered} in the buffer"
+  "{status.last_cut} of {job.segments} cut"
 }
