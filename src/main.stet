@@ -1,22 +1,28 @@
 // A simulated plasma table, which serves senders and operators over TCP.
 import cli
+import io
 import net
-import tasks
+import semaphore { Semaphore }
 import server/listener
 import /share/protocol { SheetId }
+import ./folder
 import ./machine { Capacity }
-import ./state { Shared, State }
+import ./record { Record }
+import ./state { Shared, State, StateOption, Storage, Turns }
 import ./talk
 import ./torch
 
 // Simulates a plasma cutting table.
-data Options is cli.Cli {
+data Options {
   listen: net.Address,                     // where senders connect
+  state: cli.File?,                        // a folder in which to save the sheet and its progress
   buffer: Capacity = 8,                    // how many segments the table can hold
   speed: torch.Speed = 50,                 // how fast it cuts, in millimeters a second
   flameout_at: List<torch.SegmentNumber>,  // lose the arc halfway through this segment, once
   drop_at: List<torch.SegmentNumber>,      // cut this segment, then hang up unreported, once
 }
+
+Options is cli.Cli { state as "--state FOLDER" }
 
 // Only an operator's connection gives commands, only a sender's opens a job or delivers a segment,
 // and only the torch cuts.
@@ -34,13 +40,22 @@ claim never uses machine.Machine.confirm_sheet except [talk.serve_client]
 claim never uses State.drop_sender except [State.close, torch.run]
 
 // The exit code is 2 for a bad option, and 1 for any other failure.
-fn main() {
+fn main() -> u8 {
   options = cli.read<Options>("table")
+  path = options.state?.path() else return serve(options, none, record.empty)
+  _lock = folder.lock(path) catch e { return io.report(1, "table: {e}") }
+  saved = folder.recover(path) catch e { return io.report(1, "table: {e}") }
+  serve(options, path, saved)
+}
 
-  // Sheets count up from a random number, so that a sender can tell when the table has restarted.
+fn serve(options: Options, path: Path?, saved: Record) -> u8 {
+  // Sheets count up from a random number, so that a sender can tell when the table has restarted
+  // with no sheet saved.
   sheet: SheetId = Random.below(protocol.max_number / 2)
   faults = torch.Faults { flameouts: options.flameout_at, drops: options.drop_at }
-  with Shared = state.new(options.buffer, sheet) {
+  with Shared = state.new(options.buffer, sheet, saved),
+      Storage = StateOption { path },
+      Turns = Semaphore.new(1) {
     has_listened = listener.serve(
       options.listen.host,
       options.listen.port,
@@ -50,6 +65,6 @@ fn main() {
       (_, _) => {},  // The protocol has no message for the end of a connection.
       background: () => torch.run(options.speed, faults),
     )
-    if not has_listened { tasks.quit(1) }
+    if has_listened { 0 } else { 1 }
   }
 }

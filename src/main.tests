@@ -1,6 +1,6 @@
 // These tests run the real table on a simulated network and clock, and play its clients.
 import tasks
-import server/scenarios { checkpoint, close, main_host, send_sigterm, wait }
+import server/scenarios { checkpoint, close, kill, main_host, send_sigterm, start, wait }
 import server/scenarios { write_bytes, write_bytes_until }
 import /share/frames
 import /share/geometry { Point, Segment }
@@ -403,5 +403,36 @@ test "a shutdown doesn't wait for an idle client, and doesn't count a cut that i
     expect since.output() == ""
     expect since.exit_codes() == [0]
     expect checkpoint().at - since.at < 1000
+  })
+}
+
+test "a restart ends the epoch, and the saved sheet takes no job until it's confirmed" {
+  with_table(["--state", "state"], () => {
+    [:opened(opened), :start(first), _] =
+      send_bytes("first", open_frame(3)) else panic("the job wasn't opened")
+    kill()
+    start([])
+    since = checkpoint()
+
+    reply = write_bytes("observer", command(:status).frame(), 100ms).bytes()
+    expect reply.contains(`"is_sheet_known":false`) and reply.contains(`"has_saved_sheet":true`)
+    expect reports_in(reply) is [:status(saved)]
+      and (saved.sheet, saved.job, saved.last_cut) == (opened.sheet, job_of(3), 0)
+
+    request = Open { job: job_of(3), sheet: opened.sheet }
+    expect write_bytes("same", Request.open(request).frame(), 100ms).bytes()
+      == frames.wrap(`{"type":"refused","reason":"unconfirmed_sheet"}`)
+    expect send_bytes("any", open_frame(3)) == [refused(:unconfirmed_sheet)]
+    expect send_bytes("next", Request.open(Open { ..request, sheet: opened.sheet + 1 }).frame())
+      == [refused(:other_sheet)]
+
+    same_sheet = frames.wrap(`{"type":"command","command":"same_sheet"}`)
+    expect write_bytes("ann", same_sheet, 100ms).bytes().contains(`"has_saved_sheet":false`)
+    expect write_bytes("ann", same_sheet, 100ms).bytes()
+      == frames.wrap(`{"type":"refused","reason":"nothing_saved"}`)
+    expect send_bytes("second", Request.open(request).frame()) is [_, :start(second), _]
+      and second.epoch > first.epoch
+    expect deliver("second", first.epoch, [1]).is_empty()
+    expect reports_after("second", 3s).is_empty() and since.output() == ""
   })
 }

@@ -10,7 +10,7 @@ with scenarios
 // Five segments, each of which takes a second.
 const steps = "move 0 0\ncut 50 0\ncut 50 50\ncut 100 50\nmove 0 100\ncut 30 140\ncut 30 190\n"
 
-const each_cut_once: List<Text> = [
+pub const each_cut_once: List<Text> = [
   "cut 1: 0,0 -> 50,0",
   "cut 2: 50,0 -> 50,50",
   "cut 3: 50,50 -> 100,50",
@@ -19,7 +19,7 @@ const each_cut_once: List<Text> = [
 ]
 
 // The table has room for three segments.
-fn with_new_shop(faults: [Str] = [], scene: fn()) {
+pub fn with_new_shop(faults: [Str] = [], scene: fn()) {
   settings: List<Str> = ["--listen", "0.0.0.0:8090", "--buffer", "3"]
   scenarios.run(
     simulator.main,
@@ -33,29 +33,29 @@ fn with_new_shop(faults: [Str] = [], scene: fn()) {
 }
 
 // The same, once the operator has put on a blank sheet.
-fn with_shop(faults: [Str] = [], scene: fn()) {
+pub fn with_shop(faults: [Str] = [], scene: fn()) {
   with_new_shop(faults, () => {
     expect run("new-sheet") == printed("idle; blank sheet")
     scene()
   })
 }
 
-fn run(command: Str) -> CommandResult {
+pub fn run(command: Str) -> CommandResult {
   host("desk").run_command("--table server:8090 {command}", program: "sender")
 }
 
-fn start_sending() -> HostProcess {
+pub fn start_sending() -> HostProcess {
   host("desk").start_command("--table server:8090 send steps.cut", program: "sender")
 }
 
 // What the torch has cut, by the table's own record.
-fn cuts_since(since: Checkpoint) -> List<Text> {
+pub fn cuts_since(since: Checkpoint) -> List<Text> {
   since.output().lines().filter(line => line.contains(" -> ")).map(line => Text(line))
 }
 
-fn printed(line: Str) -> CommandResult { CommandResult { exit_code: 0, stdout: "{line}\n" } }
+pub fn printed(line: Str) -> CommandResult { CommandResult { exit_code: 0, stdout: "{line}\n" } }
 
-fn failed(message: Str) -> CommandResult {
+pub fn failed(message: Str) -> CommandResult {
   CommandResult { exit_code: 1, stderr: "sender: {message}\n" }
 }
 
@@ -424,7 +424,7 @@ test "whatever the order of mishaps, a flameout holds and a finished job has all
 
 // ## A table that has just started
 
-const bracket: [u8] = embed "../jobs/bracket.cut"
+pub const bracket: [u8] = embed "../jobs/bracket.cut"
 
 fn with_bracket(scene: fn()) {
   with_new_shop(["--speed", "2000"], () => {
@@ -433,7 +433,7 @@ fn with_bracket(scene: fn()) {
   })
 }
 
-fn expect_refusal_at_once() {
+pub fn expect_refusal_at_once() {
   since = checkpoint()
   expect run("send bracket.cut --retry-for 1m") == failed(unknown_sheet)
   expect checkpoint().at - since.at < 1000

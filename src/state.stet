@@ -1,13 +1,31 @@
 // The state that the connections and the torch share: the machine, and the reports that it has yet
 // to send. A change runs on a draft, so one that fails or panics leaves it as it was.
+// With `--state`, the draft is saved first, so nobody can see a change that a power cut could undo.
+import io
+import semaphore { Semaphore }
 import shared_state { SharedState }
 import tasks
 import /share/protocol { Command, Delivery, Open, Report, SheetId, Status }
+import ./folder
 import ./machine { Capacity, Machine }
 import ./record { Record }
 import ./tally { Tally }
 
 pub shared port Shared = SharedState<State>
+
+// Where the table saves, if it does.
+pub port Storage {
+  folder() -> Path?
+}
+
+pub data StateOption { path: Path? }
+
+pub StateOption is Storage {
+  fn folder(self) -> Path? { @path }
+}
+
+// Other tasks run during a save, so changes take turns, in the order that they came.
+pub shared port Turns = Semaphore
 
 // Woken after every change.
 pub const changed = tasks.Notify.new()
@@ -80,11 +98,36 @@ pub fn State.new(capacity: Capacity, sheet: SheetId, saved: Record = record.empt
   State { machine: Machine(capacity, sheet, saved) }
 }
 
-pub fn new(capacity: Capacity, sheet: SheetId) -> SharedState<State> {
-  shared_state.new(State(capacity, sheet))
+pub fn new(capacity: Capacity, sheet: SheetId, saved: Record) -> SharedState<State> {
+  shared_state.new(State(capacity, sheet, saved))
 }
 
+// With `--state` this waits, so the state may not be as the caller last read it.
 pub fn change<R: Owned, E>(apply: pure fn(edit State) -> R fails E uses nothing) -> R {
+  path = Storage.folder() else return commit(apply)
+  in_turn(() => {
+    var draft = read(now => now)
+    was = draft.machine.record()
+    result = apply(edit draft)
+    if draft.machine.record() != was { save(path, draft.machine.record()) }
+    commit(now => now = copy draft)
+    result
+  })
+}
+
+// Not even a shutdown interrupts the work, which could leave the disk ahead of the table.
+fn in_turn<R: Owned, E>(work: fn() -> R fails E) -> R {
+  tasks.uncanceled(forever, () => semaphore.with_permit(Turns, work)) catch tasks.CancelReason(_) {
+    panic("a wait that can't be canceled was canceled")
+  }
+}
+
+// After a failed save, the table can't know what a restart would find, so it stops at once.
+fn save(path: Path, record: Record) {
+  folder.save(path, record) catch e { tasks.quit(io.report(1, "table: can't save: {e}")) }
+}
+
+fn commit<R: Owned, E>(apply: pure fn(edit State) -> R fails E uses nothing) -> R {
   shared_state.change(Shared, (state, tx) => {
     tx.wake_all(changed)
     apply(edit state)

@@ -36,16 +36,23 @@ pub fn run(speed: Speed, take faults: Faults) {
       _ = use_up(edit faults.flameouts, cut.number)
       state.change(now => now.flame_out())
       Console.print("flameout during {cut.number}")
-    } else if travel(cut, time) and state.change(now => now.finish_cut(cut)) {
+    } else if travel(cut, time) and finish(cut, faults.drops.any(at => at == cut.number)) {
       print_cut(cut)
-
-      // Nothing has waited since the cut, so the sender is dropped before it hears of it.
       if use_up(edit faults.drops, cut.number) {
-        state.change(now => now.drop_sender())
         Console.print("connection dropped after {cut.number}")
       }
     }
   }
+}
+
+// Returns false if the cut was interrupted. A drop is part of the same change, so that the sender
+// can't hear of the cut first.
+fn finish(cut: Delivery, drops_sender: Bool) -> Bool {
+  state.change(now => {
+    if not now.finish_cut(cut) { return false }
+    if drops_sender { now.drop_sender() }
+    true
+  })
 }
 
 fn print_cut(cut: Delivery) { Console.print("cut {cut.number}: {cut.segment.describe()}") }

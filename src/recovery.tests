@@ -1,0 +1,158 @@
+// These tests run the real sender with a real table that has `--state`, and cut the table's power.
+import server/scenarios { Checkpoint, HostProcess, checkpoint, host, kill, power_loss, start, wait }
+import ./shop { bracket, cuts_since, expect_refusal_at_once, failed, printed, run, with_new_shop }
+
+with scenarios
+
+const options: List<Text> = ["--listen", "0.0.0.0:8090", "--speed", "2000", "--state", "state"]
+
+const unconfirmed = "the table has restarted; check the sheet and give `same-sheet`"
+
+// The folder doesn't exist yet.
+fn with_saving_table(faults: [Str] = [], scene: fn()) {
+  settings: List<Str> = ["--speed", "2000", "--state", "state"]
+  with_new_shop(settings + faults, () => {
+    host("desk").write_file("bracket.cut", bracket)
+    scene()
+  })
+}
+
+type Stop = killed | power_cut
+
+// The table comes back with no planned fault.
+fn restart(stop: Stop) {
+  match stop {
+    :killed => kill()
+    :power_cut => power_loss()
+  }
+
+  start(options)
+}
+
+fn send_in_background(file: Str) -> HostProcess {
+  host("desk").start_command("--table server:8090 send {file}", program: "sender")
+}
+
+fn numbers_cut(since: Checkpoint) -> List<Int> {
+  cuts_since(since)
+    .map(line => line.cut(':').0.trim_prefix("cut ").to_int() else panic("no number"))
+}
+
+fn from_to(first: Int, last: Int) -> List<Int> { List.filled_by(last + 1 - first, i => first + i) }
+
+fn expect_no_cut() {
+  since = checkpoint()
+  wait(3s)
+  expect cuts_since(since) == []
+}
+
+test "a new folder has no sheet to confirm, and then saves a blank one" {
+  with_saving_table(() => {
+    expect run("status") == printed("idle; sheet unknown")
+    expect run("same-sheet") == failed("there's no saved sheet to confirm")
+    expect_refusal_at_once()
+
+    _ = run("new-sheet")
+    restart(each(Stop.all))
+    expect run("status") == printed("idle; sheet unknown; saved: blank sheet")
+    expect run("same-sheet") == printed("idle; blank sheet")
+    expect run("same-sheet") == failed("there's no saved sheet to confirm")
+  })
+}
+
+// Restarts the table at a flameout in segment 6, and passes the scene the sender that's waiting.
+fn with_restart_at_flameout(scene: fn(HostProcess)) {
+  with_saving_table(["--flameout-at", "6"], () => {
+    _ = run("new-sheet")
+    job = send_in_background("bracket.cut")
+    wait(1s)
+    restart(each(Stop.all))
+    wait(2s)
+    expect run("status") == printed("flamed out; sheet unknown; saved: 5 of 15 cut")
+    expect job.exit_code() is none
+    scene(job)
+  })
+}
+
+test "a sender that's left running carries on after `same-sheet` and `resume`, in either order" {
+  with_restart_at_flameout(job => {
+    since = checkpoint()
+    if each("same-sheet", "resume") == "same-sheet" {
+      expect run("same-sheet") == printed("flamed out; 5 of 15 cut, 0 in the buffer")
+      expect_no_cut()
+      expect run("resume").exit_code == 0
+    } else {
+      expect run("resume") == printed("idle; sheet unknown; saved: 5 of 15 cut")
+      expect_no_cut()
+      expect run("same-sheet") == printed("idle; 5 of 15 cut, 0 in the buffer")
+    }
+
+    expect job.wait_for_exit(10s) == 0 and job.stdout().ends_with("\ndone: 15 of 15 cut\n")
+    expect cuts_since(since)[0] == "cut 6: 80,10 -> 80,20" and numbers_cut(since) == from_to(6, 15)
+  })
+}
+
+test "`scrap` gives up a saved sheet for good, and stops its sender" {
+  with_restart_at_flameout(job => {
+    since = checkpoint()
+    expect run("resume") == printed("idle; sheet unknown; saved: 5 of 15 cut")
+    expect_no_cut()
+    expect run("new-sheet") == failed("the job on this sheet isn't finished")
+    expect run("scrap") == printed("idle; blank sheet")
+    expect job.wait_for_exit(10s) == 1 and cuts_since(since) == []
+
+    restart(:power_cut)
+    expect run("status") == printed("idle; sheet unknown; saved: blank sheet")
+  })
+}
+
+test "a finished job stays finished through any number of restarts" {
+  stop = each(Stop.all)
+  with_saving_table(() => {
+    _ = run("new-sheet")
+    expect run("send bracket.cut").exit_code == 0
+    since = checkpoint()
+    restart(stop)
+    restart(stop)
+    expect run("status") == printed("idle; sheet unknown; saved: 15 of 15 cut")
+
+    waiting = checkpoint()
+    result = run("send bracket.cut --retry-for 1s")
+    expect result.exit_code == 1
+    expect result.stderr == "{unconfirmed}; trying again\nsender: {unconfirmed}\n"
+    refused = checkpoint()
+    expect 1000 <= refused.at - waiting.at <= 2100
+    expect run("send steps.cut") == failed("the sheet on the table belongs to another job")
+    expect checkpoint().at - refused.at < 1000
+
+    _ = run("same-sheet")
+    expect run("send bracket.cut")
+      == printed("this sheet has no segments left to cut\ndone: 15 of 15 cut")
+    expect cuts_since(since) == []
+
+    restart(stop)
+    expect run("new-sheet") == printed("idle; blank sheet")
+  })
+}
+
+test "a flameout is saved even before there's a sheet, and so is its end" {
+  with_saving_table(() => {
+    _ = run("flameout")
+    restart(:power_cut)
+    expect run("status") == printed("flamed out; sheet unknown")
+    expect run("same-sheet") == failed("there's no saved sheet to confirm")
+    _ = run("resume")
+    restart(:power_cut)
+    expect run("status") == printed("idle; sheet unknown")
+  })
+}
+
+test "a planned drop still loses the report of a cut, which has been saved" {
+  with_saving_table(["--drop-at", "5"], () => {
+    _ = run("new-sheet")
+    result = run("send bracket.cut --retry-for 0s")
+    expect result.exit_code == 1 and result.stdout.ends_with("\ncut 4 of 15\n")
+    restart(:power_cut)
+    expect run("status") == printed("idle; sheet unknown; saved: 5 of 15 cut")
+  })
+}
