@@ -1,5 +1,8 @@
 // These tests run the real sender with a real table that has `--state`, and cut the table's power.
+import tasks
 import server/scenarios { Checkpoint, HostProcess, checkpoint, host, kill, power_loss, start, wait }
+import server/scenarios { main_host, read_file_bytes, send_sigterm, set_disk_fault, write_file }
+import ./shop { each_cut_once }
 import ./shop { bracket, cuts_since, expect_refusal_at_once, failed, printed, run, with_new_shop }
 
 with scenarios
@@ -154,5 +157,113 @@ test "a planned drop still loses the report of a cut, which has been saved" {
     expect result.exit_code == 1 and result.stdout.ends_with("\ncut 4 of 15\n")
     restart(:power_cut)
     expect run("status") == printed("idle; sheet unknown; saved: 5 of 15 cut")
+  })
+}
+
+// ## A bad folder, and a bad disk
+
+// Starts another table, and returns what it says as it gives up.
+fn refusal_of(folder: Str) -> Text {
+  result = main_host().run_command("--listen 0.0.0.0:8091 --state {folder}")
+  expect result.exit_code == 1 and result.stdout == ""
+  result.stderr
+}
+
+test "a table doesn't start on a folder that's in use, damaged or a plain file" {
+  with_saving_table(() => {
+    expect refusal_of("state") == "table: another table is using the state folder\n"
+    _ = run("new-sheet")
+    expect run("send bracket.cut").exit_code == 0
+
+    send_sigterm()
+    write_file("state/table.state", "junk")
+    expect refusal_of("state") == "table: what's saved in the state folder is damaged\n"
+    expect read_file_bytes("state/table.state") == "junk"
+
+    write_file("plain", "text")
+    expect refusal_of("plain").starts_with("table: can't use the state folder: ")
+    expect read_file_bytes("plain") == "text"
+  })
+}
+
+test "a table doesn't start if it can't save, and leaves what's saved" {
+  with_saving_table(() => {
+    _ = run("new-sheet")
+    kill()
+    saved = read_file_bytes("state/table.state")
+    set_disk_fault(each(:full, :error, :error_after(1), :error_after(2)))
+    expect refusal_of("state").starts_with("table: can't use the state folder: ")
+    expect saved is not none and read_file_bytes("state/table.state") == saved
+  })
+}
+
+test "when a save fails, the table stops without a word of that cut, and picks up once it's mended" {
+  with_saving_table(() => {
+    _ = run("new-sheet")
+    since = checkpoint()
+    job = send_in_background("bracket.cut")
+    while numbers_cut(since).size < 5 { wait(1ms) }
+    set_disk_fault(each(:full, :error))
+    wait(3s)
+    expect numbers_cut(since) == from_to(1, 5) and since.exit_codes(on: main_host()) == [1]
+    expect since.was_logged("table: can't save: ")
+    expect not job.stdout().contains("cut 6 of 15")
+
+    set_disk_fault(:ok)
+    start([])
+    expect run("status") == printed("idle; sheet unknown; saved: 5 of 15 cut")
+    _ = run("same-sheet")
+    expect job.wait_for_exit(10s) == 0 and numbers_cut(since) == from_to(1, 15)
+  })
+}
+
+test "a command that can't be saved isn't answered" {
+  with_saving_table(() => {
+    _ = run("flameout")
+    since = checkpoint()
+    set_disk_fault(:full)
+    expect run(each("resume", "new-sheet", "scrap")) == failed("lost the connection to the table")
+    wait(1s)  // The sender can exit before the scene has seen the table's exit.
+    expect since.exit_codes(on: main_host()) == [1]
+
+    set_disk_fault(:ok)
+    start([])
+    expect run("status") == printed("flamed out; sheet unknown")
+  })
+}
+
+test "on a slow disk, commands get their turns among the cuts, and the sender stays connected" {
+  with_saving_table(() => {
+    _ = run("new-sheet")
+    since = checkpoint()
+    set_disk_fault(:slow(300ms))
+    job = send_in_background("bracket.cut")
+    wait(3s)
+    results =
+      simulate(only: [], () => tasks.map(["flameout", "status", "scrap"], word => run(word)))
+    expect results.map(result => result.exit_code) == [0, 0, 1]
+    count = numbers_cut(since).size
+    expect results[0] == printed("flamed out; {count} of 15 cut, 0 in the buffer")
+    expect_no_cut()
+
+    _ = run("resume")
+    expect job.wait_for_exit(30s) == 0 and job.stderr() == ""
+    expect numbers_cut(since) == from_to(1, 15)
+  })
+}
+
+test "a shutdown during a save finishes it, and prints that cut" {
+  with_saving_table(() => {
+    _ = run("new-sheet")
+    since = checkpoint()
+    set_disk_fault(:slow(300ms))
+    _ = send_in_background("bracket.cut")
+    wait(2s + 100ms * each(0..6))
+    send_sigterm()
+    expect since.exit_codes(on: main_host()) == [0]
+    set_disk_fault(:ok)
+    restart(:power_cut)
+    expect run("status")
+      == printed("idle; sheet unknown; saved: {numbers_cut(since).size} of 15 cut")
   })
 }
