@@ -33,6 +33,9 @@ None.
 - `same-sheet` holds for one run of the table, so each restart needs it again.
 - `--retry-for` covers the whole of an outage, so the time that the table was off and the wait for
   `same-sheet` count together.
+- A command's ten seconds include its save. One that's saved too late is taken back and gets no
+  answer, even a `flameout`.
+- A disk that takes seconds over each save can cost the sender its connection, like any other stall.
 - With `--state`, a restart ends an epoch, so a segment from before it is ignored.
 - The table serves one sender at a time. A second sender of the same job waits its turn, and one with
   another job is refused at once.

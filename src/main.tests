@@ -1,6 +1,8 @@
 // These tests run the real table on a simulated network and clock, and play its clients.
 import tasks
-import server/scenarios { checkpoint, close, kill, main_host, send_sigterm, start, wait }
+import server/scenarios {
+  checkpoint, close, kill, main_host, power_loss, send_sigterm, set_disk_fault, start, wait,
+}
 import server/scenarios { write_bytes, write_bytes_until }
 import /share/frames
 import /share/geometry { Point, Segment }
@@ -434,5 +436,41 @@ test "a restart ends the epoch, and the saved sheet takes no job until it's conf
       and second.epoch > first.epoch
     expect deliver("second", first.epoch, [1]).is_empty()
     expect reports_after("second", 3s).is_empty() and since.output() == ""
+  })
+}
+
+type SyncTime = Int where 1 <= it <= 12
+
+// A save takes two syncs. The command may have to wait for another's save, and then for its own.
+test "however slow the disk, a command takes effect within ten seconds or never" (
+  seconds: SyncTime,
+  is_second_in_line: Bool,
+) {
+  with_table(["--state", "state"], () => {
+    prepare_to_resume()
+    set_disk_fault(:slow(1s * seconds))
+    if is_second_in_line { _ = send_bytes("other", command(:scrap).frame()) }
+    _ = send_bytes("client", command(:resume).frame())
+    wait(2m)
+    set_disk_fault(:ok)
+
+    is_in_time = 2 * seconds * (if is_second_in_line { 2 } else { 1 }) < 10
+    expect table_status().is_flamed_out == not is_in_time
+    power_loss()
+    start([])
+    expect table_status().is_flamed_out == not is_in_time
+  })
+}
+
+test "a `same_sheet` that waits too long for its turn is never run" {
+  with_table(["--state", "state"], () => {
+    kill()
+    start([])
+    expect send_bytes("client", command(:status).frame()) is [:status(_)]
+    set_disk_fault(:slow(6s))
+    _ = send_bytes("other", command(:flameout).frame())
+    _ = send_bytes("client", command(:same_sheet).frame())
+    wait(2m)
+    expect table_status().has_saved_sheet
   })
 }

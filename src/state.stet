@@ -104,12 +104,32 @@ pub fn new(capacity: Capacity, sheet: SheetId, saved: Record) -> SharedState<Sta
 
 // With `--state` this waits, so the state may not be as the caller last read it.
 pub fn change<R: Owned, E>(apply: pure fn(edit State) -> R fails E uses nothing) -> R {
-  path = Storage.folder() else return commit(apply)
+  change_in_time(() => {}, apply)
+}
+
+// The same, but nothing changes if `check_time` fails. That's called after the last wait.
+pub fn change_in_time<R: Owned, E>(
+  check_time: nonblocking fn() fails E,
+  apply: pure fn(edit State) -> R fails E uses nothing,
+) -> R {
+  path = Storage.folder() else {
+    check_time()
+    return commit(apply)
+  }
+
   in_turn(() => {
-    var draft = read(now => now)
+    check_time()
+    var draft = copy read(now => now)
     was = draft.machine.record()
     result = apply(edit draft)
-    if draft.machine.record() != was { save(path, draft.machine.record()) }
+    if draft.machine.record() != was {
+      save(path, draft.machine.record())
+      check_time() catch e {
+        save(path, was)
+        fail e
+      }
+    }
+
     commit(now => now = copy draft)
     result
   })

@@ -58,10 +58,11 @@ fn serve_client(edit connection: listener.Connection) {
         // A client sends a command only once its last one has been answered, so this bounds its
         // age. The listener's time limits don't, since they leave out time that the table has lost.
         read_at = Clock.monotonic()
-        if read_at > deadline { fail listener.EndReason.idle }
+        status = state.change_in_time(
+          () => if Clock.monotonic() > deadline { fail listener.EndReason.idle },
+          now => now.run(operate.command),
+        )
         deadline = read_at + command_time_limit
-
-        status = state.change(now => now.run(operate.command))
         connection.send(Report.status(status).frame())
       }
       :open(request) => return serve_sender(edit connection, request)
