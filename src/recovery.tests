@@ -267,3 +267,115 @@ test "a shutdown during a save finishes it, and prints that cut" {
       == printed("idle; sheet unknown; saved: {numbers_cut(since).size} of 15 cut")
   })
 }
+
+// ## Power cuts at any moment
+
+fn table_status() -> Text {
+  result = run("status")
+  expect result.exit_code == 0
+  result.stdout
+}
+
+// How many cuts a table that has just started has saved.
+fn saved_count() -> Int {
+  saved = table_status().cut_text("sheet unknown; saved: ").1 else panic("no sheet was saved")
+  if saved == "blank sheet\n" { return 0 }
+  saved.cut(' ').0.to_int() else panic("the status has no count")
+}
+
+// Checks a run that began with `count` cuts and has just been stopped, and returns the next one's.
+fn count_after(this_run: Checkpoint, count: Int) -> Int {
+  numbers = numbers_cut(this_run)
+  last_printed = count + numbers.size
+  expect numbers == from_to(count + 1, last_printed)
+  saved = saved_count()
+  expect last_printed <= saved <= last_printed + 1
+  saved
+}
+
+test "whatever fails during a save, the job picks up right after the last finished segment" {
+  with_saving_table(() => {
+    _ = run("new-sheet")
+    first_run = checkpoint()
+    job = simulate(() => {
+      sending = send_in_background("steps.cut")
+      wait(1s)
+      sending
+    })
+
+    restart(:power_cut)
+    count = count_after(first_run, 0)
+    second_run = checkpoint()
+    expect_no_cut()
+    _ = run("same-sheet")
+    _ = job.wait_for_exit(10s)
+    expect run("send steps.cut").exit_code == 0
+    expect cuts_since(second_run) == each_cut_once[count..]
+  })
+}
+
+test "whatever fails, a flameout that was answered lasts, and so does a `scrap`" {
+  with_saving_table(() => {
+    _ = run("new-sheet")
+    _ = run("send steps.cut")
+    wait(1s)
+    (flameout, scrap) = simulate(() => tasks.all(() => run("flameout"), () => run("scrap")))
+
+    wait(10s)
+    settled = table_status()
+    restart(:power_cut)
+    after = table_status()
+    for (result, words) in [(flameout, "flamed out"), (scrap, "blank sheet")] {
+      expect after.contains(words) == settled.contains(words)
+      if result.exit_code == 0 { expect after.contains(words) }
+    }
+  })
+}
+
+type Step = restart(Stop) | same_sheet | flameout | resume | restart_sender
+type Pause = Int where 0 <= it <= 30  // Squared, it's in milliseconds.
+type Steps = List<(Pause, Step)> where it.size <= 10
+
+test "in any order of restarts and commands, the table cuts only when told to, and each segment once" (
+  steps: Steps,
+) {
+  with_saving_table(() => {
+    _ = run("new-sheet")
+    set_disk_fault(:slow(10ms))  // So that a restart can come in the middle of a save.
+    var job = send_in_background("bracket.cut --retry-for 1h")
+    var this_run = checkpoint(), count = 0, is_confirmed = true, is_flamed_out = false
+    for (pause, step) in steps {
+      since = checkpoint()
+      wait(1ms * pause * pause)
+      if is_flamed_out or not is_confirmed { expect cuts_since(since) == [] }
+
+      match step {
+        :restart(stop) => {
+          restart(stop)
+          count = count_after(this_run, count)
+          (this_run, is_confirmed) = (checkpoint(), false)
+        }
+        :same_sheet => {
+          expect (run("same-sheet").exit_code == 0) == not is_confirmed
+          is_confirmed = true
+        }
+        :flameout | :resume => {
+          is_resume = step is :resume
+          result = run(if is_resume { "resume" } else { "flameout" })
+          expect (result.exit_code == 0) == (is_flamed_out or not is_resume)
+          is_flamed_out = not is_resume
+        }
+        :restart_sender => {
+          job.signal(:kill)
+          job = send_in_background("bracket.cut --retry-for 1h")
+        }
+      }
+
+      expect table_status().starts_with("flamed out") == is_flamed_out
+    }
+
+    _ = run("same-sheet")
+    _ = run("resume")
+    expect job.wait_for_exit(30s) == 0 and numbers_cut(this_run) == from_to(count + 1, 15)
+  })
+}
