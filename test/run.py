@@ -7,8 +7,11 @@ number of segments in the long job.
 import contextlib
 import json
 import os
+import pathlib
 import random
+import re
 import select
+import shutil
 import signal
 import socket
 import subprocess
@@ -173,6 +176,70 @@ def test_power_cut():
     assert [line.split(":")[0] for line in cuts()] == [f"cut {n}" for n in range(1, 16)], cuts()
 
 
+def numbers_cut():
+    return [int(line.split()[1].rstrip(":")) for line in cuts()]
+
+
+def test_twenty_restarts():
+    with open("job.cut", "w") as file:
+        file.write("move 0 0\n" + "cut 10 0\ncut 0 0\n" * 500)
+    options = ("--speed", "2000", "--state", "restarts")
+    chance = random.Random(1)
+    last_printed = 0
+    with contextlib.ExitStack() as stack:
+        for run, stop_at in enumerate([*sorted(chance.sample(range(1, 950), 20)), 1000]):
+            with new_table(*options):
+                if run == 0:
+                    count = 0
+                    operate("new-sheet")
+                    job = stack.enter_context(running(sender(PORT, "send", "job.cut"), "sender.log"))
+                else:
+                    status = operate("status")
+                    count = int(re.fullmatch(r"idle; sheet unknown; saved: (\d+) of 1000 cut\n", status)[1])
+                    assert count - last_printed in (0, 1), (count, last_printed)
+                    operate("same-sheet")
+
+                deadline = time.monotonic() + TIME_LIMIT
+                while count + len(cuts()) < stop_at:
+                    assert time.monotonic() < deadline, "the job didn't go on"
+                    time.sleep(0.005)
+                time.sleep(chance.uniform(0, 0.01))
+                if stop_at == 1000:
+                    assert job.wait(TIME_LIMIT) == 0, lines_of("sender.log")[-3:]
+                    assert os.listdir("restarts") == ["table.state"]
+            last_printed = count + len(cuts())
+            assert numbers_cut() == list(range(count + 1, last_printed + 1)), (count, cuts())
+    assert lines_of("sender.log")[-1] == "done: 1000 of 1000 cut"
+
+
+def contents_of(folder):
+    return {file.name: file.read_bytes() for file in pathlib.Path(folder).iterdir()}
+
+
+def expect_no_start(folder, reason):
+    command = [os.environ["PROGRAM"], "--listen", f"127.0.0.1:{PORT + 1}", "--state", folder]
+    result = subprocess.run(command, capture_output=True, text=True, timeout=TIME_LIMIT)
+    assert result.returncode == 1 and result.stdout == "" and reason in result.stderr, result
+
+
+def test_bad_folder():
+    with new_table("--speed", "2000", "--state", "shop/state"):
+        expect_no_start("shop/state", "another table")
+        operate("new-sheet")
+        subprocess.run(sender(PORT, "send", BRACKET), check=True, capture_output=True, timeout=TIME_LIMIT)
+    assert numbers_cut() == list(range(1, 16))
+
+    for file in pathlib.Path("shop/state").iterdir():
+        file.write_text("junk")
+    expect_no_start("shop/state", "damaged")
+    assert contents_of("shop/state") == {"table.state": b"junk"}
+    expect_no_start("shop/state/table.state", "can't use the state folder")
+
+    shutil.rmtree("shop/state")
+    with new_table("--state", "shop/state"):
+        assert operate("status") == "idle; sheet unknown\n"
+
+
 def test_frozen_table():
     """A scene can't show this: there, a frozen table's time limits run out before it reads."""
     with table() as process:
@@ -232,6 +299,8 @@ def test_long_job(size):
 
 test_rough_job()
 test_power_cut()
+test_twenty_restarts()
+test_bad_folder()
 test_frozen_table()
 test_held_up_output()
 test_long_job(int(sys.argv[1]) if len(sys.argv) > 1 else 50_000)
