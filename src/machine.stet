@@ -109,6 +109,14 @@ pub fn Machine.new(capacity: Capacity, sheet: SheetId, saved: Record = record.em
 // What a restart has to find. It ends a sender's epoch just as `lose_sender` does, so losing a
 // sender leaves nothing to save.
 pub fn Machine.record(self) -> Record {
+  claim result.is_flamed_out == @is_flamed_out
+  claim result.next_epoch >= @epoch and (result.next_epoch > @epoch or not @has_sender)
+  claim if result.sheet is some(kept) {
+    kept.id == @sheet and kept.job == @job and kept.last_cut == @last_cut
+  } else {
+    not @is_sheet_known and not @has_saved_sheet
+  }
+
   Record {
     sheet: if @is_sheet_known or @has_saved_sheet {
       Sheet { id: @sheet, job: @job, last_cut: @last_cut }

@@ -38,3 +38,18 @@ pub fn reads_back(record: Record) -> Bool {
 
   decode(record.encode()) == record
 }
+
+// A file with one byte changed is never read, as that record or any other.
+pub fn shows_damage(record: Record, at: Size, byte: u8) -> Bool {
+  claim result
+
+  var file = record.encode()
+  if at >= file.size or file[at] == byte { return true }
+  spec body = file[..file.size - checksum_size]
+  proof {
+    if at < body.size { crc.crc32_shows_change(0, body, at, byte) }
+  }
+
+  file[at] = byte
+  decode(file) is none
+}

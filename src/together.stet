@@ -17,7 +17,11 @@ pub type Shop {
   to_table: List<Delivery> = [],
   to_sender: List<Report> = [],
   heard: ProofOnly<List<Report>> = proof_only([]),
+  metal: ProofOnly<List<Int>> = proof_only([]),  // Each finished segment, in any run of the table.
 }
+  // However often the table restarts, no segment is skipped and no finished one is cut again.
+  claim @metal.size == @state.machine.last_cut and every i in 0..@metal.size { @metal[i] == i + 1 }
+
   // The sender never takes a segment for cut unless it has been.
   claim @stream.last_cut <= @state.machine.last_cut and @stream.total == @job.segments
 
@@ -34,7 +38,7 @@ pub type Shop {
       }
 
   // The rest say why.
-  claim @state.machine.is_sheet_known
+  claim @state.machine.is_sheet_known or @state.machine.has_saved_sheet
   claim @state.machine.job == @job or (@state.machine.job is none and @link is none)
   claim @stream.sheet is none or @stream.sheet == @state.machine.sheet
 
@@ -113,7 +117,7 @@ pub fn Shop.ask_status(edit self) {
 }
 
 pub fn Shop.connect(edit self) {
-  claim succeeds
+  claim if old @state.machine.has_saved_sheet { fails :unconfirmed_sheet } else { succeeds }
 
   if @link is not none { return }
   @link = @state.open(Open { job: @job, sheet: @stream.sheet })
@@ -129,6 +133,23 @@ pub fn Shop.disconnect(edit self) {
 pub fn Shop.restart_sender(edit self) {
   @disconnect()
   @stream = Stream(@job.segments)
+}
+
+// A table with `--state` loses all but its record. A change that wasn't saved never happened.
+pub fn Shop.restart_table(edit self, capacity: Capacity, spare_sheet: SheetId) {
+  claim not @state.machine.is_sheet_known
+  claim @state.machine.is_flamed_out == old @state.machine.is_flamed_out
+  claim @state.machine.epoch >= old @state.machine.epoch + if old @link is none { 0 } else { 1 }
+
+  @state = State(capacity, spare_sheet, @state.machine.record())
+  @stream.lose_connection()
+  (@link, @to_table, @to_sender) = (none, [], [])
+}
+
+pub fn Shop.confirm_sheet(edit self) {
+  claim succeeds and @state.machine.is_sheet_known
+
+  if not @state.machine.is_sheet_known { _ = @state.run(:same_sheet) }
 }
 
 pub fn Shop.send(edit self, segment: Segment) {
@@ -169,7 +190,9 @@ pub fn Shop.hear(edit self) {
 }
 
 pub fn Shop.cut(edit self) {
-  _ = @state.finish_cut(@state.machine.under_torch() else return)
+  cut = @state.machine.under_torch() else return
+  _ = @state.finish_cut(cut)
+  @metal = proof_only(@metal + [cut.number])
 }
 
 pub fn Shop.flame_out(edit self) {

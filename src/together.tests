@@ -1,10 +1,11 @@
 import /share/samples { job_of, segment }
 
 // A model that could never get anywhere would keep its claims too.
-test "the model finishes a job, through a flameout and both kinds of reconnection" {
+test "the model finishes a job, through a flameout and every kind of reconnection" {
   var shop = Shop(job_of(9), 2, 7)
   for round in 0..60 {
     shop.ask_status()
+    shop.confirm_sheet()
     shop.connect()
     shop.send_reports()
     shop.hear()
@@ -16,6 +17,7 @@ test "the model finishes a job, through a flameout and both kinds of reconnectio
       8 => shop.resume()
       15 => shop.disconnect()
       20 => shop.restart_sender()
+      21 => shop.restart_table(3, 99)
       else => {}
     }
 
