@@ -26,12 +26,21 @@ pub fn lock(folder: Path) -> io.Lock fails Error {
 // Returns what was saved, once it has been saved again. That shows that the table can write there,
 // and finishes a save that the last run was killed in, which a power cut could still undo.
 pub fn recover(folder: Path) -> Record fails Error {
+  // Nothing else is written, and nothing at all if the file is damaged or can't be read.
+  claim before save(_, written) { last load returned found and found == written }
+  claim if succeeds { save(folder, result) returned _ }
+
   saved = load(folder)
   save(folder, saved) catch e { fail :unusable(e) }
   saved
 }
 
 fn load(folder: Path) -> Record fails Error {
+  claim if succeeds {
+    (last io.read returned file and record.decode(file) == result)
+      or (result == record.empty and any io.read(_, _) failed e { e.reason is :missing })
+  }
+
   file = io.read(file_in(folder)) catch e {
     if e.reason is :missing { return record.empty }
     fail :unusable(e)
@@ -42,6 +51,10 @@ fn load(folder: Path) -> Record fails Error {
 
 // The record is safe from a power cut when this returns.
 pub fn save(folder: Path, record: Record) fails io.Error {
+  claim if succeeds {
+    last io.save(_, file, is_durable) returned _ and file == record.encode() and is_durable
+  }
+
   io.save(file_in(folder), record.encode())
 }
 

@@ -3,6 +3,7 @@ import cli
 import io
 import net
 import semaphore { Semaphore }
+import shared_state
 import server/listener
 import /share/protocol { SheetId }
 import ./folder
@@ -39,8 +40,21 @@ claim never uses machine.Machine.confirm_sheet except [talk.serve_client]
 // A connection can let go of the table only by closing its own link.
 claim never uses State.drop_sender except [State.close, torch.run]
 
+// Every change goes through the function that saves it, and nothing else writes to the folder.
+claim never uses shared_state.change except [state.change_in_time]
+claim never uses files except [folder.lock, folder.recover, state.change_in_time]
+
 // The exit code is 2 for a bad option, and 1 for any other failure.
 fn main() -> u8 {
+  // With `--state`, the table starts from what it found in that folder, which it has locked.
+  claim before serve(options, path, saved) {
+    if options.state is some(named) {
+      path == named.path()
+        and folder.lock(named.path()) returned _
+        and folder.recover(named.path()) returned saved
+    }
+  }
+
   options = cli.read<Options>("table")
   path = options.state?.path() else return serve(options, none, record.empty)
   _lock = folder.lock(path) catch e { return io.report(1, "table: {e}") }
@@ -49,6 +63,8 @@ fn main() -> u8 {
 }
 
 fn serve(options: Options, path: Path?, saved: Record) -> u8 {
+  claim before State.new(_, _, first) { first == saved }
+
   // Sheets count up from a random number, so that a sender can tell when the table has restarted
   // with no sheet saved.
   sheet: SheetId = Random.below(protocol.max_number / 2)

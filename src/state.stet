@@ -112,14 +112,32 @@ pub fn change_in_time<R: Owned, E>(
   check_time: nonblocking fn() fails E,
   apply: pure fn(edit State) -> R fails E uses nothing,
 ) -> R {
+  // With `--state`, a draft takes the state's place only if the disk already has its record.
+  claim before adopt(draft) {
+    last snapshot returned was
+      and (draft.machine.record() == was.machine.record()
+        or (last folder.save(_, saved) returned _ and saved == draft.machine.record()))
+  }
+
+  claim before change_unsaved { Storage.folder returned none }
+  claim never uses shared_state.change except [adopt, change_unsaved]
+
+  // A change that fails leaves the disk with the record that it had.
+  claim if fails {
+    folder.save never called
+      or (last snapshot returned was
+        and last folder.save(_, saved) returned _
+        and saved == was.machine.record())
+  }
+
   path = Storage.folder() else {
     check_time()
-    return commit(apply)
+    return change_unsaved(apply)
   }
 
   in_turn(() => {
     check_time()
-    var draft = copy read(now => now)
+    var draft = snapshot()
     was = draft.machine.record()
     result = apply(edit draft)
     if draft.machine.record() != was {
@@ -130,8 +148,17 @@ pub fn change_in_time<R: Owned, E>(
       }
     }
 
-    commit(now => now = copy draft)
+    adopt(draft)
     result
+  })
+}
+
+fn snapshot() -> State { read(now => now) }
+
+fn adopt(draft: State) {
+  shared_state.change(Shared, (state, tx) => {
+    tx.wake_all(changed)
+    state = copy draft
   })
 }
 
@@ -147,7 +174,7 @@ fn save(path: Path, record: Record) {
   folder.save(path, record) catch e { tasks.quit(io.report(1, "table: can't save: {e}")) }
 }
 
-fn commit<R: Owned, E>(apply: pure fn(edit State) -> R fails E uses nothing) -> R {
+fn change_unsaved<R: Owned, E>(apply: pure fn(edit State) -> R fails E uses nothing) -> R {
   shared_state.change(Shared, (state, tx) => {
     tx.wake_all(changed)
     apply(edit state)
