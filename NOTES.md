@@ -35,8 +35,11 @@ None.
   `same-sheet` count together.
 - A command's ten seconds include its save. One that's saved too late is taken back and gets no
   answer, even a `flameout`.
+- A flameout counts once it's saved, so one that a power cut or a failed save overtakes is never
+  printed or reported, and needs no `resume`. A segment whose end comes while a flameout is being
+  saved is treated as partly cut.
 - A disk that takes seconds over each save can cost the sender its connection, like any other stall.
-- With `--state`, a restart ends an epoch, so a segment from before it is ignored.
+- A state folder that has lost its file counts as a new one. Other files in it are left alone.
 - The table serves one sender at a time. A second sender of the same job waits its turn, and one with
   another job is refused at once.
 - A sender keeps to the sheet that was on the table when it first got through. If that sheet goes,

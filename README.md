@@ -22,22 +22,66 @@ resume from a third.
 
 | Sender command | What it does |
 |-|-|
-| `send FILE` | Cuts the job, or what's left of it, so it's safe to run again. If the table is away or busy, it keeps trying for `--retry-for` (a minute) |
+| `send FILE` | Cuts the job, or what's left of it, so it's safe to run again. If the table is away, busy or waiting for `same-sheet`, it keeps trying for `--retry-for` (a minute) |
 | `status` | Shows what the table is doing |
 | `resume` | Carries on after a flameout |
 | `flameout` | Puts the arc out now |
-| `new-sheet` | Puts on a blank sheet once the job is finished. Each job needs one, including the first after the table starts |
+| `new-sheet` | Puts on a blank sheet once the job is finished. Each job needs one, including the first |
 | `scrap` | The same, but gives up an unfinished job |
+| `same-sheet` | After a restart with `--state`, says that the metal lies just as it did |
 
 It exits with 2 for a bad option or job file, 101 if it did its work but couldn't write its output,
 and 1 for any other failure. The table's `--buffer` is 8 segments by default and at most 256, and
 its `--speed` is 50 mm/s. `--flameout-at` and `--drop-at` can be repeated.
 
-The table saves nothing, so whenever it starts, its sheet is unknown. The commands then print
-`sheet unknown`, and `send` exits with 1 at once, until you put on a blank sheet and give `new-sheet`
-or `scrap`. No option skips this. A job that a restart interrupted can't be picked up.
+Whenever the table starts, its sheet is unknown, since someone may have swapped the metal. No option
+skips this. If no sheet was saved, the commands print `sheet unknown`, and `send` exits with 1 at once,
+until you put on a blank sheet and give `new-sheet` or `scrap`. Without `--state` the table saves
+nothing, so a job that a restart interrupted can't be picked up.
 
 There's no sign-in, so anyone who can reach the table can operate it.
+
+## After a power cut
+With `--state FOLDER`, the table saves the sheet's number, its job, the last cut and any flameout, in
+one small file. It creates the folder if need be. Each change is on the disk before it's printed,
+reported or answered, so the torch waits for the disk after each segment. A segment counts as finished
+once it's saved, so a power cut may cost one printed line. If a save fails, the table says why and
+exits with 1.
+
+To try it, start a table, and send a job from a second terminal.
+
+    tmp/table --listen 127.0.0.1:7000 --speed 200 --state tmp/state --flameout-at 6
+
+    tmp/sender --table 127.0.0.1:7000 new-sheet
+    tmp/sender --table 127.0.0.1:7000 send jobs/bracket.cut
+
+At the flameout, kill the table with `kill -9`, and start it again on the same folder.
+
+    tmp/table --listen 127.0.0.1:7000 --speed 200 --state tmp/state
+
+Check that the metal hasn't moved, and say so from a third terminal. A saved flameout still needs
+`resume`, before or after `same-sheet`.
+
+    $ tmp/sender --table 127.0.0.1:7000 status
+    flamed out; sheet unknown; saved: 5 of 15 cut
+    $ tmp/sender --table 127.0.0.1:7000 same-sheet
+    flamed out; 5 of 15 cut, 0 in the buffer
+    $ tmp/sender --table 127.0.0.1:7000 resume
+
+The table cuts segments 6 to 15, and the sender ends with `done: 15 of 15 cut`. If it has given up by
+then, after its `--retry-for`, give the same `send` again. If the metal has moved, put on a blank sheet
+and give `scrap` in place of `same-sheet`. That gives up the saved sheet for good, as `new-sheet` does
+if its job is finished.
+
+The table exits with 1 before it listens if it can't write to the folder, another table is using it,
+or what's saved is damaged. After damage, nobody knows what has been cut. To begin afresh, remove the
+folder while no table is using it, start the table, put on a blank sheet and give `new-sheet`.
+
+There are two limits:
+- A segment whose end came just before the power cut, and wasn't saved, is treated as partly cut. So
+  it's cut again from its start.
+- The table can't tell that a folder is out of date, as after a restored backup or a run without
+  `--state`. Don't give `same-sheet` then, or finished segments may be cut again.
 
 ## Job files
 Each line is `move X Y`, which positions the torch, or `cut X Y`, which is one straight segment from
@@ -64,20 +108,20 @@ the details.
 The sender asks for `status` and waits for the answer before it gives a command. The table hangs up
 on a client that's silent for five seconds, or takes five over one frame. It also hangs up on a
 command that it reads more than ten seconds after the connection's last one, even if it was the table
-that was held up. So a command takes effect within ten seconds of being sent, or never. A job begins
+that was held up. With `--state`, the command has to be saved in that time too. So a command takes effect within ten seconds of being sent, or never. A job begins
 with `status` too, which tells the sender the sheet to name in every `open`.
 
 | From the table | Fields | Meaning |
 |-|-|-|
 | `opened` | `sheet` | Names the sheet that the job is on |
-| `start` | `epoch`, `last_cut` | Go on from `last_cut` + 1, with no credits yet. Each interruption ends an epoch |
+| `start` | `epoch`, `last_cut` | Go on from `last_cut` + 1, with no credits yet. Each interruption ends an epoch, and so does a restart with `--state` |
 | `credit` | `epoch`, `count` | That many more segments may be sent in this epoch |
 | `ack` | `number` | The segment has arrived |
 | `cut` | `number` | The segment has been fully cut |
 | `flameout` | `last_cut` | The buffer and all credits are gone. `start` follows when the operator resumes |
 | `ping` | | Sent each second. Either side hangs up after five seconds of silence |
-| `status` | `sheet`, `is_sheet_known`, `job`, `last_cut`, `buffered`, `has_sender`, `is_flamed_out` | How the table stands |
-| `refused` | `reason` | The table then hangs up. An `open` gets `other_sheet` if it names another sheet, or else `unknown_sheet` if the sheet is unknown |
+| `status` | `sheet`, `is_sheet_known`, `has_saved_sheet`, `job`, `last_cut`, `buffered`, `has_sender`, `is_flamed_out` | How the table stands. While `has_saved_sheet` is true, `sheet`, `job` and `last_cut` are the saved ones |
+| `refused` | `reason` | The table then hangs up. An `open` gets `other_sheet` if it names another sheet, or else `other_job` if the sheet has another job, or else `unconfirmed_sheet` if a saved sheet is waiting, or else `unknown_sheet` if the sheet is unknown. `same_sheet` gets `nothing_saved` unless a saved sheet is waiting |
 
 ## What's proved
 Of the table's rules, in src/machine.stet and src/state.stet:
@@ -88,8 +132,11 @@ Of the table's rules, in src/machine.stet and src/state.stet:
   buffer stays empty until `resume`, which is the only command that ends one.
 - A sender's reports begin with an `opened` that names the real sheet. They're whole and in order,
   and add up to the table's real cuts, buffer and credits. src/tally.stet says what that means.
-- A new table's sheet is unknown, and an unknown sheet gets no job and no cut. Only `new-sheet` and
-  `scrap` make it known, and then it stays known.
+- A new table's sheet is unknown, and an unknown sheet gets no sender and no cut. Only `new-sheet`,
+  `scrap` and `same-sheet` make it known, and then it stays known. `same-sheet` works exactly when a
+  saved sheet is waiting, and keeps its number, job and cuts.
+- A table that starts from another's record has its sheet, job, last cut and flameout. Its epoch is
+  no earlier, and is later if the other had a sender.
 - A free table with a known sheet accepts a sender unless its job has another id or length than the
   sheet's, or it names another sheet. Only `new-sheet` and `scrap` change the sheet, and never under
   a sender.
@@ -104,6 +151,14 @@ Of its connections and its torch, in src/talk.stet, src/torch.stet and src/main.
 - Only the torch counts a cut, and only after its wait for that segment has come to its end. The
   wait itself, and how long it is, are only tested.
 
+Of saving, in src/record.stet, src/folder.stet, src/state.stet and src/main.stet:
+- A record reads back as it was written, and a file with any one byte changed is never read.
+- A table that has a folder makes no change to its record until a durable save of it has succeeded. A
+  change that's refused or taken back leaves the old record as the last one saved.
+- With `--state`, the table serves only after it has locked the folder, and starts from the record
+  that it read there. Only a missing file counts as nothing saved. Starting writes only that record
+  again, and no record if the file is damaged or can't be read.
+
 Of the sender, in src/sender:
 - It sends one segment for each credit that it spends, and no more than were granted for the
   current epoch. A flameout voids the rest, and no credit is carried over to another connection.
@@ -117,37 +172,48 @@ Of the sender, in src/sender:
   gives no command but `status`.
 
 Of the two sets of rules together, in src/together.stet, for any order of events and any delays:
-- The table never refuses the sender, and the sender believes every report.
+- However often the table restarts from its record, no segment is skipped, no finished one is cut
+  again, and a flameout stays.
+- The table refuses the sender only while a saved sheet is waiting, and the sender believes every
+  report.
 - The sender never takes a segment for cut unless it has been.
 - They never both wait for the other, unless there's a flameout or the job is done.
 
 That last proof is of a model, which runs the real rules with a queue each way in place of TCP. It
-has one sender and one sheet, which starts out blank. The table doesn't restart, and both ends learn
-of a dropped connection at the same time. It doesn't say that a job ever finishes.
+has one sender and one sheet, which starts out blank. Each change is saved in the same step that makes
+it, and both ends learn of a dropped connection or a restart at the same time. It doesn't say that a
+job ever finishes.
 
 A message also reads back as it was written, and each one that's read is the next frame.
 
-These proofs take Stet's libraries as given, including its sockets and its shared state. They don't
-say that nothing panics.
+These proofs take Stet's libraries as given, including its sockets, its shared state and its saves.
+They don't say that nothing panics.
 
 ## What's only tested
 - That the two real programs finish a job together, including with a second sender, a changed
   sheet, a restart, or a drop that only one end has noticed. Tests run both on a simulated network
   with kills, outages and races, and each alone against a peer that misbehaves. test/run.py runs the
   real builds through a relay that counts credits for itself and drops connections in mid-frame.
+- That `--state` brings a job through a real restart. Tests kill the table, cut its power and fail its
+  disk in the middle of saves, on a simulated disk. test/run.py kills the real build twenty times in
+  one job. No test cuts a real disk's power.
+- That changes take turns during a save, that they're saved in the folder that `--state` names, that
+  the lock keeps a second table out, and that a failed save ends the table with 1.
+- That a file which is cut short, added to or overwritten is refused. That rests on a CRC-32.
 - That each request is acted on and each report goes out promptly.
 - That `state.change`, the few lines between the callers and the table's rules, keeps each change.
-- That a command takes effect within ten seconds or never, whether it stalls, trickles in or waits
-  for a frozen table.
+- That a command takes effect within ten seconds or never, whether it stalls, trickles in, or waits
+  for a frozen table or a slow disk.
 - That the torch stops while the sender can't print, and the job goes on once it can.
 - The torch's timing, that it stops at an interruption, and the planned faults.
-- Reading job files, that an edited path gets another id, and that a restarted table has another
-  sheet. Those last two rest on a hash and on a random number.
+- Reading job files, that an edited path gets another id, and that a table which restarts with no
+  sheet saved has another sheet. Those last two rest on a hash and on a random number.
 - Which command each word on the command line stands for, the rest of what's printed, the names in
   the JSON, and the timeouts and retries.
 
 ## What's checked at run time
 - The sender checks the table's reports against what it already knows, and stops if they disagree.
-- The table checks each command's ten seconds by its own clock, just before it runs it.
+- The table checks each command's ten seconds by its own clock, just before it runs it, and again
+  after saving it.
 - Each message that's read is checked for its size and its ranges. That one which is written fits in
   a frame is checked on every call, and tested.
