@@ -107,9 +107,10 @@ the details.
 
 The sender asks for `status` and waits for the answer before it gives a command. The table hangs up
 on a client that's silent for five seconds, or takes five over one frame. It also hangs up on a
-command that it reads more than ten seconds after the connection's last one, even if it was the table
-that was held up. With `--state`, the command has to be saved in that time too. So a command takes effect within ten seconds of being sent, or never. A job begins
-with `status` too, which tells the sender the sheet to name in every `open`.
+command that it reads more than ten seconds after the connection's last one, even if it was the
+table that was held up. With `--state`, the command has to be saved in that time too. So a command
+takes effect within ten seconds of being sent, or never. A job begins with `status` too, which tells
+the sender the sheet to name in every `open`.
 
 | From the table | Fields | Meaning |
 |-|-|-|

@@ -17,6 +17,9 @@ pub Error is Shown {
 
 // Creates the folder if need be, and keeps other tables out until the lock is dropped.
 pub fn lock(folder: Path) -> io.Lock fails Error {
+  claim if succeeds { io.lock(shared: false) returned _ }
+  claim never uses files except [io.make_folders, io.lock]
+
   io.make_folders(folder) catch e { fail :unusable(e) }
   io.lock("{folder}/", 0s) catch e {
     fail if e.reason is :busy { :in_use } else { :unusable(e) }
@@ -29,6 +32,7 @@ pub fn recover(folder: Path) -> Record fails Error {
   // Nothing else is written, and nothing at all if the file is damaged or can't be read.
   claim before save(_, written) { last load returned found and found == written }
   claim if succeeds { save(folder, result) returned _ }
+  claim never uses files except [files.read, save]
 
   saved = load(folder)
   save(folder, saved) catch e { fail :unusable(e) }

@@ -121,6 +121,7 @@ pub fn change_in_time<R: Owned, E>(
 
   claim before change_unsaved { Storage.folder returned none }
   claim never uses shared_state.change except [adopt, change_unsaved]
+  claim never uses files except [folder.save]
 
   // A change that fails leaves the disk with the record that it had.
   claim if fails {

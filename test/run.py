@@ -194,8 +194,8 @@ def test_twenty_restarts():
                     operate("new-sheet")
                     job = stack.enter_context(running(sender(PORT, "send", "job.cut"), "sender.log"))
                 else:
-                    status = operate("status")
-                    count = int(re.fullmatch(r"idle; sheet unknown; saved: (\d+) of 1000 cut\n", status)[1])
+                    waiting = r"idle; sheet unknown; saved: (\d+) of 1000 cut\n"
+                    count = int(re.fullmatch(waiting, operate("status"))[1])
                     assert count - last_printed in (0, 1), (count, last_printed)
                     operate("same-sheet")
 
@@ -226,7 +226,8 @@ def test_bad_folder():
     with new_table("--speed", "2000", "--state", "shop/state"):
         expect_no_start("shop/state", "another table")
         operate("new-sheet")
-        subprocess.run(sender(PORT, "send", BRACKET), check=True, capture_output=True, timeout=TIME_LIMIT)
+        send = sender(PORT, "send", BRACKET)
+        subprocess.run(send, check=True, capture_output=True, timeout=TIME_LIMIT)
     assert numbers_cut() == list(range(1, 16))
 
     for file in pathlib.Path("shop/state").iterdir():
