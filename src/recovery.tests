@@ -32,16 +32,18 @@ fn restart(stop: Stop) {
   start(options)
 }
 
-fn send_in_background(file: Str) -> HostProcess {
+pub fn send_in_background(file: Str) -> HostProcess {
   host("desk").start_command("--table server:8090 send {file}", program: "sender")
 }
 
-fn numbers_cut(since: Checkpoint) -> List<Int> {
+pub fn numbers_cut(since: Checkpoint) -> List<Int> {
   cuts_since(since)
     .map(line => line.cut(':').0.trim_prefix("cut ").to_int() else panic("no number"))
 }
 
-fn from_to(first: Int, last: Int) -> List<Int> { List.filled_by(last + 1 - first, i => first + i) }
+pub fn from_to(first: Int, last: Int) -> List<Int> {
+  List.filled_by(last + 1 - first, i => first + i)
+}
 
 fn expect_no_cut() {
   since = checkpoint()

@@ -3,6 +3,7 @@ import cli
 import io
 import settings
 import /share/protocol
+import ./blank
 import ./link
 import ./operator
 import ./path
@@ -15,22 +16,24 @@ data Options {
 }
 
 type Command =
-  | send(file: cli.File, Send)  // cut a job, or what is left of it
-  | status                      // show what the table is doing
-  | resume                      // carry on after a flameout
-  | flameout                    // put the arc out, as a drill
-  | new_sheet                   // put a blank sheet on the table, once its job is finished
-  | scrap                       // put a blank sheet on the table, giving up an unfinished job
-  | same_sheet                  // after a restart, say that the saved sheet lies just as it did
+  // cut a job, or what is left of it (in a blank sheet with --new-sheet)
+  | send(file: cli.File, Send)
+  | status      // show what the table is doing
+  | resume      // carry on after a flameout
+  | flameout    // put the arc out, as a drill
+  | new_sheet   // put a blank sheet on the table, once its job is finished
+  | scrap       // put a blank sheet on the table, giving up an unfinished job
+  | same_sheet  // after a restart, say that the saved sheet lies just as it did
 
 data Send {
+  new_sheet: Bool,           // first put a blank sheet on the table, as new-sheet does
   retry_for: Duration = 1m,  // how long to keep trying when the table is away or busy
 }
 
 Send is cli.Cli
 Options is cli.Cli { address as "--table HOST:PORT", command as "COMMAND" }
 
-claim never uses link.Link.send except [sending.send_job, operator.run]
+claim never uses link.Link.send except [sending.send_job, blank.change_sheet, operator.run]
 
 // The exit code is 2 for a bad option or job file, and 1 for any other failure.
 fn main() -> u8 {
@@ -39,7 +42,7 @@ fn main() -> u8 {
 
   Options { address, command } = cli.read<Options>("sender") catch e { return cli.report(e) }
   match command {
-    :send(file, options) => send(address, file, options.retry_for)
+    :send(file, options) => send(address, file, options)
     :status => operate(address, :status)
     :resume => operate(address, :resume)
     :flameout => operate(address, :flameout)
@@ -49,9 +52,9 @@ fn main() -> u8 {
   }
 }
 
-fn send(address: settings.Peer, file: cli.File, retry_for: Duration) -> u8 {
+fn send(address: settings.Peer, file: cli.File, options: Send) -> u8 {
   // What's sent is what was parsed, so nothing is sent from a file with a mistake.
-  claim before sending.send_job(_, segments, _) {
+  claim before sending.send_job(_, segments, _, _) {
     last path.parse returned parsed and parsed == segments
   }
 
@@ -59,7 +62,13 @@ fn send(address: settings.Peer, file: cli.File, retry_for: Duration) -> u8 {
 
   text = io.read_text(file.path()) catch e { return io.report(2, "sender: {e}") }
   segments = path.parse(text) catch e { return io.report(2, "sender: {file}: {e}") }
-  sending.send_job(address, segments, retry_for) catch e { return io.report(1, "sender: {e}") }
+  {
+    sheet = if options.new_sheet { blank.change_sheet(address) } else { none }
+    sending.send_job(address, segments, sheet, options.retry_for)
+  } catch e {
+    return io.report(1, "sender: {e}")
+  }
+
   0
 }
 

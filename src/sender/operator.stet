@@ -24,9 +24,10 @@ pub fn run(address: settings.Peer, command: Command) fails link.Error {
 
   var to_table = link.connect(address)
   _ = to_table.ask(:status)
-  status = to_table.ask(command)
-  Console.print("{torch_state(status)}; {progress(status)}")
+  print_status(to_table.ask(command))
 }
+
+pub fn print_status(status: Status) { Console.print("{torch_state(status)}; {progress(status)}") }
 
 fn torch_state(status: Status) -> Str {
   if status.is_flamed_out { return "flamed out" }

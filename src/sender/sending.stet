@@ -9,8 +9,10 @@ import ./path
 import ./stream { Stream }
 
 // Returns once the table has reported all of the job cut. It reconnects as often as it has to, and
-// gives up when it has gone for `patience` without getting the table back.
-pub fn send_job(address: settings.Peer, segments: [Segment], patience: Duration) fails link.Error {
+// gives up when it has gone for `patience` without getting the table back. If `sheet` is none,
+// it takes the one that it finds on the table.
+pub fn send_job(address: settings.Peer, segments: [Segment], sheet: SheetId?, patience: Duration)
+    fails link.Error {
   // What's sent under a number is that segment of the job, and a job gives no command but `status`.
   claim before Link.send(_, request) {
     match request {
@@ -48,6 +50,7 @@ pub fn send_job(address: settings.Peer, segments: [Segment], patience: Duration)
 
   job = path.identify(segments)
   var stream = Stream(job.segments), outage: Outage? = none
+  if sheet is some(named) { stream.settle_on(named) }
   loop {
     invariant has_only_asked_for(job, stream.sheet)
 

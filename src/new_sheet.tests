@@ -1,0 +1,175 @@
+// These tests run `send --new-sheet` with the real table.
+import server/scenarios { CommandResult, HostProcess, checkpoint, host, kill, power_loss, start }
+import server/scenarios { close, wait, write_bytes }
+import /share/frames
+import /share/protocol { Operate, Report, Request, SheetId }
+import ./recovery { from_to, numbers_cut, send_in_background }
+import ./shop { bracket, cuts_since, failed, printed, run, with_new_shop }
+
+with scenarios
+
+const unfinished = "the job on this sheet isn't finished"
+
+const line_job_output =
+  "idle; blank sheet\nstarting at segment 1 of 1\ncut 1 of 1\ndone: 1 of 1 cut"
+
+// The table has just started.
+fn with_jobs(options: [Str] = [], scene: fn()) {
+  settings: List<Str> = ["--speed", "2000"]
+  with_new_shop(settings + options, () => {
+    host("desk").write_file("bracket.cut", bracket)
+    host("desk").write_file("line.cut", "move 0 0\ncut 30 40\n")
+    scene()
+  })
+}
+
+fn cut_bracket() {
+  cuts = from_to(1, 15).map(number => "cut {number} of 15\n").join("")
+  expect run("send bracket.cut --new-sheet")
+    == printed("idle; blank sheet\nstarting at segment 1 of 15\n{cuts}done: 15 of 15 cut")
+  wait(1s)  // The table sees that connection close a moment after the sender exits.
+}
+
+fn sheet_on_the_wire() -> SheetId {
+  answer =
+    write_bytes("probe", Request.command(Operate { command: :status }).frame(), 200ms).bytes()
+  close("probe")
+  some(:status(status)) = Report.parse(answer[frames.header_size..]) else panic("no status")
+  status.sheet
+}
+
+test "`send --new-sheet` cuts a job on a sheet that's unknown or already blank" {
+  with_jobs(() => {
+    if each(false, true) { _ = run("new-sheet") }
+    since = checkpoint()
+    cut_bracket()
+    expect run("send bracket.cut")
+      == printed("this sheet has no segments left to cut\ndone: 15 of 15 cut")
+    expect numbers_cut(since) == from_to(1, 15)
+  })
+}
+
+test "only `send` takes `--new-sheet`, and the help shows it" {
+  with_jobs(() => {
+    for command in protocol.Command.all {
+      expect run("{command.name.replace("_", "-")} --new-sheet").exit_code == 2
+    }
+
+    expect run("status") == printed("idle; sheet unknown")
+    expect run("--help").stdout.contains("--new-sheet")
+    expect run("send --help").stdout.contains("\n  --new-sheet ")
+  })
+}
+
+test "a finished sheet is changed with `--new-sheet`, and not without it" {
+  with_jobs(() => {
+    cut_bracket()
+    sheet = sheet_on_the_wire()
+    since = checkpoint()
+    expect run("send line.cut") == failed("the sheet on the table belongs to another job")
+    expect run("send line.cut --new-sheet --retry-for 5s") == printed(line_job_output)
+    expect cuts_since(since) == ["cut 1: 0,0 -> 30,40"]
+    expect sheet_on_the_wire() == sheet + 1
+  })
+}
+
+test "a job file that's missing or has a mistake leaves the sheet on the table" {
+  with_jobs(() => {
+    cut_bracket()
+    host("desk").write_file("bad.cut", "cut 1 1\n")
+    expect run("send {each("bad.cut", "missing.cut")} --new-sheet").exit_code == 2
+    expect run("status") == printed("idle; 15 of 15 cut, 0 in the buffer")
+  })
+}
+
+fn expect_unfinished_at_once() {
+  for file in ["bracket.cut", "line.cut"] {
+    since = checkpoint()
+    expect run("send {file} --new-sheet") == failed(unfinished)
+    expect checkpoint().at - since.at < 1000
+  }
+}
+
+test "`--new-sheet` doesn't give up an unfinished job, even its own" {
+  with_jobs(["--flameout-at", "6"], () => {
+    job = send_in_background("bracket.cut --new-sheet")
+    wait(1s)
+    job.signal(:kill)
+    wait(1s)
+    expect run("resume") == printed("idle; 5 of 15 cut, 0 in the buffer")
+
+    since = checkpoint()
+    expect_unfinished_at_once()
+    expect run("send bracket.cut").exit_code == 0
+    expect numbers_cut(since) == from_to(6, 15)
+  })
+}
+
+test "the sheet is changed once, and not again after a flameout or a dropped connection" {
+  with_jobs(["--flameout-at", "6", "--drop-at", each("11", "15")], () => {
+    since = checkpoint()
+    job = send_in_background("bracket.cut --new-sheet")
+    wait(1s)
+    _ = run("resume")
+    expect job.wait_for_exit(10s) == 0 and job.stdout().ends_with("\ndone: 15 of 15 cut\n")
+    expect job.stdout().count("idle; blank sheet") == 1
+    expect numbers_cut(since) == from_to(1, 15)
+  })
+}
+
+test "`--new-sheet` doesn't end a flameout" {
+  with_jobs(() => {
+    _ = run("flameout")
+    since = checkpoint()
+    job = send_in_background("line.cut --new-sheet")
+    wait(3s)
+    expect job.stdout().lines()
+      == ["flamed out; blank sheet", "flameout with 0 of 1 cut; waiting for `resume`"]
+    expect cuts_since(since) == []
+    _ = run("resume")
+    expect job.wait_for_exit(10s) == 0 and numbers_cut(since) == [1]
+  })
+}
+
+fn restart() {
+  power_loss()
+  start([])
+}
+
+test "`--new-sheet` changes a saved sheet that's finished, with no `same-sheet`" {
+  with_jobs(["--state", "state"], () => {
+    cut_bracket()
+    restart()
+    expect run("status") == printed("idle; sheet unknown; saved: 15 of 15 cut")
+    expect run("send line.cut --new-sheet") == printed(line_job_output)
+    restart()
+    expect run("status") == printed("idle; sheet unknown; saved: 1 of 1 cut")
+  })
+}
+
+test "after a restart in mid-job, `--new-sheet` keeps the saved sheet and waits for `same-sheet`" {
+  with_jobs(["--state", "state"], () => {
+    _ = run("flameout")
+    since = checkpoint()
+    job = send_in_background("bracket.cut --new-sheet")
+    wait(1s)
+    restart()
+    expect_unfinished_at_once()
+    expect run("resume") == printed("idle; sheet unknown; saved: 0 of 15 cut")
+    wait(3s)
+    expect cuts_since(since) == []
+
+    _ = run("same-sheet")
+    expect job.wait_for_exit(10s) == 0 and numbers_cut(since) == from_to(1, 15)
+  })
+}
+
+test "after a restart in mid-job with nothing saved, `--new-sheet` doesn't begin again" {
+  with_jobs(["--flameout-at", "6"], () => {
+    job = send_in_background("bracket.cut --new-sheet")
+    wait(1s)
+    restart()
+    expect job.wait_for_exit(10s) == 1
+    expect run("status") == printed("idle; sheet unknown")
+  })
+}
