@@ -7,7 +7,7 @@ import ./geometry { Segment }
 pub const max_number = (1 << 53) - 1
 
 // Names the sheet of metal on the table. A table that restarts has a different one, unless it has
-// saved its sheet.
+// saved its sheet. Each change of sheet adds one.
 pub type SheetId = Int where 0 <= it <= max_number
 
 // A job's segments are numbered from 1, so the number of the last one that was cut is also how many

@@ -1,8 +1,8 @@
 // These tests run `send --new-sheet` with the real table.
 import server/scenarios { CommandResult, HostProcess, checkpoint, host, kill, power_loss, start }
-import server/scenarios { close, wait, write_bytes }
+import server/scenarios { close, listen_at, wait, write_bytes }
 import /share/frames
-import /share/protocol { Operate, Report, Request, SheetId }
+import /share/protocol { Open, Operate, Report, Request, Status }
 import ./recovery { from_to, numbers_cut, send_in_background }
 import ./shop { bracket, cuts_since, failed, printed, run, with_new_shop }
 
@@ -30,12 +30,12 @@ fn cut_bracket() {
   wait(1s)  // The table sees that connection close a moment after the sender exits.
 }
 
-fn sheet_on_the_wire() -> SheetId {
+fn status_on_the_wire() -> Status {
   answer =
     write_bytes("probe", Request.command(Operate { command: :status }).frame(), 200ms).bytes()
   close("probe")
   some(:status(status)) = Report.parse(answer[frames.header_size..]) else panic("no status")
-  status.sheet
+  status
 }
 
 test "`send --new-sheet` cuts a job on a sheet that's unknown or already blank" {
@@ -64,12 +64,12 @@ test "only `send` takes `--new-sheet`, and the help shows it" {
 test "a finished sheet is changed with `--new-sheet`, and not without it" {
   with_jobs(() => {
     cut_bracket()
-    sheet = sheet_on_the_wire()
+    sheet = status_on_the_wire().sheet
     since = checkpoint()
     expect run("send line.cut") == failed("the sheet on the table belongs to another job")
     expect run("send line.cut --new-sheet --retry-for 5s") == printed(line_job_output)
     expect cuts_since(since) == ["cut 1: 0,0 -> 30,40"]
-    expect sheet_on_the_wire() == sheet + 1
+    expect status_on_the_wire().sheet == sheet + 1
   })
 }
 
@@ -171,5 +171,83 @@ test "after a restart in mid-job with nothing saved, `--new-sheet` doesn't begin
     restart()
     expect job.wait_for_exit(10s) == 1
     expect run("status") == printed("idle; sheet unknown")
+  })
+}
+
+// ## A table that's away or busy
+
+const other_sheet = "the sheet has been changed, or the table has restarted"
+
+test "`send --new-sheet` waits for a table that hasn't started" {
+  with_jobs(() => {
+    kill()
+    job = send_in_background("line.cut --new-sheet")
+    wait(50s)
+    start([])
+    expect job.wait_for_exit(2s) == 0 and job.stdout() == "{line_job_output}\n"
+    expect job.stderr() == "can't reach the table; trying again\n"
+  })
+}
+
+test "`send --new-sheet` gives up after `--retry-for`" {
+  with_jobs(() => {
+    kill()
+    since = checkpoint()
+    expect run("send line.cut --new-sheet --retry-for 10s") == CommandResult {
+      exit_code: 1,
+      stderr: "can't reach the table; trying again\nsender: can't reach the table\n",
+    }
+
+    expect 10_000 <= checkpoint().at - since.at <= 12_000
+  })
+}
+
+test "`send --new-sheet` doesn't wait for a job that's being cut, or disturb it" {
+  with_jobs(["--flameout-at", "6"], () => {
+    since = checkpoint()
+    job = send_in_background("bracket.cut --new-sheet")
+    wait(1s)
+    expect_unfinished_at_once()
+    _ = run("resume")
+    expect job.wait_for_exit(10s) == 0 and job.stderr() == ""
+    expect numbers_cut(since) == from_to(1, 15)
+  })
+}
+
+test "`send --new-sheet` waits for the sender of a finished job to let go" {
+  with_jobs(() => {
+    cut_bracket()
+    open = Request.open(Open { job: status_on_the_wire().job else panic("no job") })
+    _ = write_bytes("silent sender", open.frame(), 200ms)
+    expect run("send line.cut --new-sheet") == CommandResult {
+      ..printed(line_job_output),
+      stderr: "a sender is using the table; trying again\n",
+    }
+  })
+}
+
+// Starts a sender whose connections go through the scene.
+fn send_through_tunnel(arguments: Str) -> HostProcess {
+  listen_at("near end", 7001)
+  host("desk").start_command("--table server:7001 send {arguments}", program: "sender")
+}
+
+// Passes on the sender's `status` and its answer, and returns the command that follows.
+fn hold_command() -> List<u8> {
+  asked = write_bytes("near end", [], 2s).bytes()
+  held = write_bytes("near end", write_bytes("far end", asked, 200ms).bytes(), 200ms).bytes()
+  expect held == Request.command(Operate { command: :new_sheet }).frame()
+  held
+}
+
+test "a job isn't cut if another has had a new sheet while its command was on the way" {
+  with_jobs(() => {
+    since = checkpoint()
+    job = send_through_tunnel("line.cut --new-sheet")
+    held = hold_command()
+    cut_bracket()
+    expect write_bytes("near end", write_bytes("far end", held, 200ms).bytes(), 200ms).is_closed()
+    expect job.wait_for_exit(1s) == 1 and job.stderr() == "sender: {other_sheet}\n"
+    expect job.stdout() == "" and numbers_cut(since) == from_to(1, 15)
   })
 }

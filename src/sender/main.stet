@@ -63,7 +63,7 @@ fn send(address: settings.Peer, file: cli.File, options: Send) -> u8 {
   text = io.read_text(file.path()) catch e { return io.report(2, "sender: {e}") }
   segments = path.parse(text) catch e { return io.report(2, "sender: {file}: {e}") }
   {
-    sheet = if options.new_sheet { blank.change_sheet(address) } else { none }
+    sheet = if options.new_sheet { blank.change_sheet(address, options.retry_for) } else { none }
     sending.send_job(address, segments, sheet, options.retry_for)
   } catch e {
     return io.report(1, "sender: {e}")

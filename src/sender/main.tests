@@ -196,3 +196,41 @@ test "a sender keeps asking for its sheet while the table waits for `same-sheet`
     ]
   })
 }
+
+// ## With `--new-sheet`
+
+const ask_new_sheet: Request = :command(Operate { command: :new_sheet })
+
+// A sheet that has that many cuts of another job's two.
+fn used(sheet: SheetId, last_cut: Int) -> Report {
+  :status(blank) = status_of(sheet) else panic("not a status")
+  :status(Status { ..blank, job: samples.job_of(2), last_cut })
+}
+
+test "the job is opened on the new sheet by name, and the command isn't given again" {
+  with_sender("send steps.cut --new-sheet", _ => {
+    expect tell([]) == [ask_status]
+    expect tell([used(7, 2)]) == [ask_new_sheet]
+    _ = tell([status_of(8)])
+    expect hang_up() == [open(8)]
+    expect hang_up() == [open(8)]
+  })
+}
+
+test "a sender that has had to wait replaces only the sheet that it first found, as it was" {
+  (status, message) = each(
+    (used(7, 0), "the job on this sheet isn't finished"),
+    (used(8, 1), "the job on this sheet isn't finished"),
+    (used(7, 2), "the sheet on the table belongs to another job"),
+    (used(8, 2), "the sheet has been changed, or the table has restarted"),
+    (status_of(8), "the sheet has been changed, or the table has restarted"),
+  )
+  with_sender("send steps.cut --new-sheet", job => {
+    expect tell([]) == [ask_status]
+    expect tell([status_of(7)]) == [ask_new_sheet]
+    _ = tell([:refused(Refused { reason: :busy })])
+    expect hang_up() == [ask_status]
+    expect tell([status]).is_empty()
+    expect job.wait_for_exit(1s) == 1 and job.stderr().ends_with("sender: {message}\n")
+  })
+}

@@ -1,11 +1,10 @@
 // Streams a job to the table, and tells the operator how it's going.
-import backoff
 import settings
-import tasks
 import /share/geometry { Segment }
 import /share/protocol { Delivery, Job, Open, Report, SheetId }
 import ./link { Link }
 import ./path
+import ./retry { Outage, wait_to_retry }
 import ./stream { Stream }
 
 // Returns once the table has reported all of the job cut. It reconnects as often as it has to, and
@@ -76,20 +75,6 @@ spec fn has_only_asked_for(job: Job, sheet: SheetId?) -> Bool {
 
 fn print_done(stream: Stream) {
   Console.print("done: {stream.last_cut} of {stream.total} cut")
-}
-
-// A run of failed attempts.
-type Outage { began: MonotonicTime, attempts: Int, last_error: link.Error }
-
-// Passes the error on if it's time to give up.
-fn wait_to_retry(edit outage: Outage?, error: link.Error, patience: Duration) fails link.Error {
-  began = outage?.began else Clock.monotonic()
-  if Clock.monotonic() - began >= patience { fail error }
-  if outage?.last_error != error { Log.line("{error}; trying again") }
-
-  attempts = (outage?.attempts else 0) + 1
-  outage = Outage { began, attempts, last_error: error }
-  if tasks.sleep(backoff.delay_after(attempts, 50ms, 1s)) is not :woke { fail error }
 }
 
 fn send_on_one_connection(
