@@ -24,6 +24,9 @@ pub const max_buffer_size = 256
 pub const ping_interval = 1s
 pub const silence_limit = 5s
 
+// A command that's held up for longer than this is never run.
+pub const command_time_limit = 10s
+
 pub type JobId = Text where 1 <= it.size <= 64 and it.bytes.all(c => c is '0'..='9' | 'a'..='z')
 
 pub data Job { id: JobId, segments: Count }

@@ -1,4 +1,5 @@
 // These tests run `send --new-sheet` with the real table.
+import tasks
 import server/scenarios { CommandResult, HostProcess, checkpoint, host, kill, power_loss, start }
 import server/scenarios { close, listen_at, wait, write_bytes }
 import /share/frames
@@ -249,5 +250,80 @@ test "a job isn't cut if another has had a new sheet while its command was on th
     expect write_bytes("near end", write_bytes("far end", held, 200ms).bytes(), 200ms).is_closed()
     expect job.wait_for_exit(1s) == 1 and job.stderr() == "sender: {other_sheet}\n"
     expect job.stdout() == "" and numbers_cut(since) == from_to(1, 15)
+  })
+}
+
+// ## A command that gets no answer
+
+// Drops the sender's connection, and passes on its next ones in full until it exits.
+fn reconnect_until_exit(job: HostProcess) -> Int? {
+  since = checkpoint()
+  while job.exit_code() is none and checkpoint().at - since.at < 30_000 {
+    listen_at("near end", 7001)
+    far_end = "far end at {checkpoint().at}"
+    var answer = List<u8>()
+    loop {
+      request = write_bytes("near end", answer, 200ms)
+      if request.end is :refused { break }
+      answer = write_bytes(far_end, request.bytes(), 200ms).bytes()
+      if request.is_closed() {
+        close(far_end)
+        break
+      }
+    }
+  }
+
+  job.exit_code()
+}
+
+test "the sheet is changed once, whether its command is lost, or late, or only the answer is lost" {
+  with_jobs(() => {
+    cut_bracket()
+    sheet = status_on_the_wire().sheet
+    since = checkpoint()
+    job = send_through_tunnel("line.cut --new-sheet --retry-for 5s")
+    held = hold_command()
+    arrival = each(some(0s), some(4s), none)
+    exit_code = tasks.all(
+      () => {
+        wait(200ms)
+        reconnect_until_exit(job)
+      },
+      () => if arrival is some(delay) {
+        wait(delay)
+        expect not write_bytes("far end", held, 200ms).bytes().is_empty()
+      },
+    ).0
+
+    expect exit_code == 0 and job.stdout() == "{line_job_output}\n"
+    expect job.stderr() == "lost the connection to the table; trying again\n"
+    expect cuts_since(since) == ["cut 1: 0,0 -> 30,40"]
+    expect run("status") == printed("idle; 1 of 1 cut, 0 in the buffer")
+    expect status_on_the_wire().sheet == sheet + 1
+  })
+}
+
+test "a job isn't cut if another has used the sheet whose answer was lost" {
+  with_jobs(() => {
+    since = checkpoint()
+    job = send_through_tunnel("line.cut --new-sheet")
+    _ = write_bytes("far end", hold_command(), 200ms)
+    expect run("send bracket.cut").exit_code == 0
+    expect reconnect_until_exit(job) == 1 and job.stderr().ends_with("sender: {other_sheet}\n")
+    expect run("status") == printed("idle; 15 of 15 cut, 0 in the buffer")
+    expect numbers_cut(since) == from_to(1, 15)
+  })
+}
+
+test "a change of sheet that was saved just before a power cut still needs `same-sheet`" {
+  with_jobs(["--state", "state"], () => {
+    since = checkpoint()
+    job = send_through_tunnel("line.cut --new-sheet")
+    _ = write_bytes("far end", hold_command(), 200ms)
+    restart()
+    expect reconnect_until_exit(job) is none and cuts_since(since) == []
+    expect job.stdout() == "idle; sheet unknown; saved: blank sheet\n"
+    expect run("same-sheet") == printed("idle; blank sheet")
+    expect reconnect_until_exit(job) == 0 and numbers_cut(since) == [1]
   })
 }

@@ -3,11 +3,9 @@
 import tasks
 import server/listener
 import /share/frames
-import /share/protocol { Open, Refusal, Refused, Report, Request, ping_interval, silence_limit }
+import /share/protocol { Open, Refusal, Refused, Report, Request }
+import /share/protocol { command_time_limit, ping_interval, silence_limit }
 import ./state { Dropped, LinkId, State }
-
-// A command that's held up for longer than this is never run.
-const command_time_limit = 10s
 
 pub const options: listener.Options = listener.Options {
   idle_timeout: silence_limit,

@@ -1,40 +1,68 @@
 // Changes the sheet for `send --new-sheet`. The operator has vouched for one piece of metal, so a
 // sender that has had to wait must not take another job's sheet for that one.
 import settings
-import /share/protocol { SheetId, Status }
+import tasks
+import /share/protocol { SheetId, Status, command_time_limit }
 import ./link
 import ./operator
 import ./retry { Outage, wait_to_retry }
 
+// What one connection leaves for the next.
+type Attempts {
+  first: Status? = none,  // How the table stood when the sender first got through.
+  // When a command was sent that may have been run, or yet be.
+  unanswered_at: MonotonicTime? = none,
+}
+
 // Prints the line that `new-sheet` does, and returns the blank sheet. It gives up when it has gone
 // for `patience` without changing the sheet.
 pub fn change_sheet(address: settings.Peer, patience: Duration) -> SheetId fails link.Error {
-  var first: Status? = none, outage: Outage? = none
+  var attempts = Attempts {}, outage: Outage? = none
   loop {
-    status = change_on_one_connection(address, edit first) catch e {
+    outcome = change_on_one_connection(address, edit attempts) catch e {
       if not e.may_pass() { fail e }
       wait_to_retry(edit outage, e, patience)
       continue
     }
 
-    operator.print_status(status)
-    return status.sheet
+    match outcome {
+      :changed(status) => {
+        operator.print_status(status)
+        return status.sheet
+      }
+      :in_doubt(time_left) => if tasks.sleep(time_left) is not :woke { fail :lost }
+    }
   }
 }
 
-// `first` is how the table stood when the sender first got through.
-fn change_on_one_connection(address: settings.Peer, edit first: Status?) -> Status
+// While it's in doubt, an earlier command may still be on its way. If the sender gave another, that
+// one could arrive after a short job, and have the table take the cut metal for blank.
+type Outcome = changed(Status) | in_doubt(Duration)
+
+fn change_on_one_connection(address: settings.Peer, edit attempts: Attempts) -> Outcome
     fails link.Error {
+  // A command that had run out by now shows in the status, or never will.
+  began = Clock.monotonic()
   var to_table = link.connect(address)
   now = to_table.ask(:status)
-  was = first else now
-  first = copy was
-  check_may_replace(was, now)
+  first = copy (attempts.first else now)
+  attempts.first = first
+
+  if attempts.unanswered_at is not none and is_next_blank(first, now) { return :changed(now) }
+  check_may_replace(first, now)
+  if attempts.unanswered_at is some(sent) and began - sent < command_time_limit {
+    return :in_doubt(command_time_limit - (began - sent))
+  }
+
+  attempts.unanswered_at = Clock.monotonic()
+  changed = to_table.ask(:new_sheet) catch e {
+    if e is :refused(_) { attempts.unanswered_at = none }
+    fail e
+  }
 
   // The command names no sheet, so only its answer shows that nobody else's came just before it.
-  changed = to_table.ask(:new_sheet)
-  if not is_next_blank(was, changed) { fail :refused(:other_sheet) }
-  changed
+  if not is_next_blank(first, changed) { fail :refused(:other_sheet) }
+  :changed(changed)
 }
 
 // The table would call itself busy while another sender was cutting, and then change the sheet that

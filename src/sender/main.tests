@@ -234,3 +234,35 @@ test "a sender that has had to wait replaces only the sheet that it first found,
     expect job.wait_for_exit(1s) == 1 and job.stderr().ends_with("sender: {message}\n")
   })
 }
+
+test "an unanswered `new_sheet` is given again only after ten seconds, and within `--retry-for`" {
+  with_sender("send steps.cut --new-sheet --retry-for 5s", job => {
+    expect tell([]) == [ask_status]
+    expect tell([status_of(7)]) == [ask_new_sheet]
+    expect hang_up() == [ask_status]
+    expect tell([status_of(7)]).is_empty()
+    wait(7s)
+    expect hang_up().is_empty()
+    expect hang_up() == [ask_status]
+    expect tell([status_of(7)]) == [ask_new_sheet]
+
+    expect hang_up().is_empty()
+    expect job.exit_code() == 1 and job.stdout() == ""
+    expect job.stderr().ends_with("sender: lost the connection to the table\n")
+  })
+}
+
+test "a status that was asked for within the ten seconds doesn't end the doubt, however late it is" {
+  with_sender("send steps.cut --new-sheet", _ => {
+    expect tell([]) == [ask_status]
+    expect tell([status_of(7)]) == [ask_new_sheet]
+    for _ in 0..2 {
+      expect hang_up() == [ask_status]
+      wait(3s)
+    }
+
+    expect hang_up() == [ask_status]
+    wait(4.5s)
+    expect tell([status_of(7)]).is_empty()
+  })
+}
