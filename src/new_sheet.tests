@@ -5,7 +5,7 @@ import server/scenarios { close, listen_at, wait, write_bytes }
 import /share/frames
 import /share/protocol { Open, Operate, Report, Request, Status }
 import ./recovery { from_to, numbers_cut, send_in_background }
-import ./shop { bracket, cuts_since, failed, printed, run, with_new_shop }
+import ./shop { bracket, cuts_since, each_cut_once, failed, printed, run, with_new_shop }
 
 with scenarios
 
@@ -325,5 +325,56 @@ test "a change of sheet that was saved just before a power cut still needs `same
     expect job.stdout() == "idle; sheet unknown; saved: blank sheet\n"
     expect run("same-sheet") == printed("idle; blank sheet")
     expect reconnect_until_exit(job) == 0 and numbers_cut(since) == [1]
+  })
+}
+
+// ## Races and faults
+
+test "of several senders that start at once with `--new-sheet`, no more than one cuts" {
+  with_new_shop(() => {
+    since = checkpoint()
+    results = simulate(only: [], () => tasks.map_index(3, _ => run("send steps.cut --new-sheet")))
+    done = results.count(result => result.exit_code == 0)
+    expect done <= 1 and cuts_since(since) == each_cut_once.first_items(5 * done)
+    for result in results.filter(result => result.exit_code != 0) {
+      expect result.exit_code == 1
+      expect [unfinished, other_sheet].any(why => result.stderr.ends_with("sender: {why}\n"))
+    }
+  })
+}
+
+test "whatever fails, `--new-sheet` changes the sheet once and the job is cut once" {
+  with_jobs(["--state", "state"], () => {
+    cut_bracket()
+    before = status_on_the_wire()
+    since = checkpoint()
+    job = simulate(() => {
+      sending = send_in_background("line.cut --new-sheet --retry-for 1h")
+      wait(1s)
+      sending
+    })
+
+    wait(20s)
+    _ = run("same-sheet")
+    if job.stderr().starts_with("sender: \"line.cut\": ") {
+      // The fault was in reading the job file.
+      expect job.exit_code() == 2 and status_on_the_wire() == before
+      return
+    }
+
+    if job.exit_code() is some(137 | 143) {
+      // The sender itself got SIGKILL or SIGTERM, so the operator gives what's left to do.
+      option = if status_on_the_wire() == before { " --new-sheet" } else { "" }
+      expect run("send line.cut{option}").exit_code == 0
+    } else {
+      expect job.wait_for_exit(10s) == 0 and job.stdout().count("blank sheet") == 1
+    }
+
+    status = status_on_the_wire()
+    expect status.sheet == before.sheet + 1 and status.last_cut == 1
+
+    // A power cut may cost the table a printed line.
+    expect numbers_cut(since) == [1]
+      or (numbers_cut(since) == [] and since.output().contains("listening on"))
   })
 }

@@ -290,6 +290,25 @@ def test_held_up_output():
     assert lines[back + 1 :] == cut_lines[stop:]
 
 
+def test_short_jobs():
+    """Each job follows the last at once, and the first is sent before the table has started."""
+    send = sender(PORT, "send", BRACKET, "--new-sheet")
+    with running(send, "sender.log") as job:
+        wait_for_line("sender.log", "can't reach the table")
+        with new_table("--speed", "20000", "--state", "short", "--drop-at", "15"):
+            assert job.wait(TIME_LIMIT) == 0, lines_of("sender.log")
+            assert lines_of("sender.log").count("idle; blank sheet") == 1
+            for _ in range(9):
+                done = subprocess.run(send, capture_output=True, text=True, timeout=TIME_LIMIT)
+                assert done.returncode == 0 and done.stdout.splitlines() == [
+                    "idle; blank sheet",
+                    "starting at segment 1 of 15",
+                    *(f"cut {n} of 15" for n in range(1, 16)),
+                    "done: 15 of 15 cut",
+                ], done
+            assert operate("status") == "idle; 15 of 15 cut, 0 in the buffer\n"
+
+
 def test_long_job(size):
     expected = write_job(size)
     with table("--speed", "1000000000000", "--buffer", "256"):
@@ -304,4 +323,5 @@ test_twenty_restarts()
 test_bad_folder()
 test_frozen_table()
 test_held_up_output()
+test_short_jobs()
 test_long_job(int(sys.argv[1]) if len(sys.argv) > 1 else 50_000)
