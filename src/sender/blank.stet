@@ -3,7 +3,7 @@
 import settings
 import tasks
 import /share/protocol { SheetId, Status, command_time_limit }
-import ./link
+import ./link { Link }
 import ./operator
 import ./retry { Outage, wait_to_retry }
 
@@ -17,8 +17,32 @@ type Attempts {
 // Prints the line that `new-sheet` does, and returns the blank sheet. It gives up when it has gone
 // for `patience` without changing the sheet.
 pub fn change_sheet(address: settings.Peer, patience: Duration) -> SheetId fails link.Error {
+  // It never gives `scrap`, and the table refuses `new_sheet` for an unfinished job.
+  claim before Link.ask(_, command) { command is :status | :new_sheet }
+  claim never uses Link.send except [Link.ask]
+
+  // It asks for a change only while every status so far has shown one sheet, with nothing left to
+  // cut and no new job. So it never knowingly changes the sheet twice, or after another's work.
+  claim before Link.ask(_, command) {
+    if command is :new_sheet {
+      last Link.ask returned now
+        and (now.job is none or now.last_cut >= (now.job?.segments else 0))
+        and has_only_seen(now)
+    }
+  }
+
+  // What it returns is a blank sheet, and the next after any other that it has seen.
+  claim if succeeds {
+    last Link.ask returned now
+      and now.sheet == result
+      and now.job is none
+      and every Link.ask returned seen { seen == now or seen.sheet + 1 == result }
+  }
+
   var attempts = Attempts {}, outage: Outage? = none
   loop {
+    invariant has_only_seen(attempts.first)
+
     outcome = change_on_one_connection(address, edit attempts) catch e {
       if not e.may_pass() { fail e }
       wait_to_retry(edit outage, e, patience)
@@ -32,6 +56,13 @@ pub fn change_sheet(address: settings.Peer, patience: Duration) -> SheetId fails
       }
       :in_doubt(time_left) => if tasks.sleep(time_left) is not :woke { fail :lost }
     }
+  }
+}
+
+// Whether each answer so far has shown this sheet, with this job.
+spec fn has_only_seen(status: Status?) -> Bool {
+  every Link.ask returned seen {
+    status is some(one) and seen.sheet == one.sheet and seen.job == one.job
   }
 }
 

@@ -69,6 +69,8 @@ pub fn Link.receive(edit self) -> Report fails Error {
 
 // Gives a command, and returns how the table stands afterward.
 pub fn Link.ask(edit self, command: Command) -> Status fails Error {
+  claim before Link.send(_, request) { request == :command(Operate { command }) }
+  claim Link.send.calls.size == 1
   claim if succeeds {
     Link.send(request: :command(Operate { command })) returned _
       and last Link.receive returned :status(answer)

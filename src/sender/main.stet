@@ -58,6 +58,20 @@ fn send(address: settings.Peer, file: cli.File, options: Send) -> u8 {
     last path.parse returned parsed and parsed == segments
   }
 
+  claim before link.connect { path.parse returned _ }
+
+  // The sheet is changed only with `--new-sheet`, and the job then goes to the sheet that it made.
+  claim before link.Link.send(_, request) {
+    if request is :command(given) {
+      given.command is :status or (options.new_sheet and given.command is :new_sheet)
+    }
+  }
+
+  claim blank.change_sheet.calls.size <= 1
+  claim before sending.send_job(_, _, sheet, _) {
+    if options.new_sheet { last blank.change_sheet returned made and sheet == made }
+  }
+
   claim if result == 0 { sending.send_job returned _ }
 
   text = io.read_text(file.path()) catch e { return io.report(2, "sender: {e}") }

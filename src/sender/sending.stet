@@ -30,6 +30,10 @@ pub fn send_job(address: settings.Peer, segments: [Segment], sheet: SheetId?, pa
     }
   }
 
+  claim before Link.send(_, request) {
+    if request is :open(open) and sheet is not none { open.sheet == sheet }
+  }
+
   // Each connection carries on from what the earlier ones learned.
   claim before send_on_one_connection(stream: now) {
     every send_on_one_connection(stream: earlier) failed _ {
@@ -52,6 +56,7 @@ pub fn send_job(address: settings.Peer, segments: [Segment], sheet: SheetId?, pa
   if sheet is some(named) { stream.settle_on(named) }
   loop {
     invariant has_only_asked_for(job, stream.sheet)
+    invariant sheet is none or stream.sheet == sheet
 
     var was_opened = false
     send_on_one_connection(address, job, segments, edit stream, edit was_opened) catch e {
