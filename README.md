@@ -13,20 +13,20 @@ that it finishes.
 
     tmp/table --listen 127.0.0.1:7000 --speed 200 --flameout-at 6 --drop-at 11
 
-From a second terminal, say that the sheet is blank and send a job. When it reports the flameout,
+From a second terminal, send a job, and say that the sheet is blank. When it reports the flameout,
 resume from a third.
 
-    tmp/sender --table 127.0.0.1:7000 new-sheet
-    tmp/sender --table 127.0.0.1:7000 send jobs/bracket.cut
+    tmp/sender --table 127.0.0.1:7000 send jobs/bracket.cut --new-sheet
     tmp/sender --table 127.0.0.1:7000 resume
 
 | Sender command | What it does |
 |-|-|
 | `send FILE` | Cuts the job, or what's left of it, so it's safe to run again. If the table is away, busy or waiting for `same-sheet`, it keeps trying for `--retry-for` (a minute) |
+| `send FILE --new-sheet` | Reads the job, does what `new-sheet` does, and cuts the job from segment 1, with the same patience. If the sheet has an unfinished job, even this one or one that's being cut, it exits with 1 |
 | `status` | Shows what the table is doing |
 | `resume` | Carries on after a flameout |
 | `flameout` | Puts the arc out now |
-| `new-sheet` | Puts on a blank sheet once the job is finished. Each job needs one, including the first |
+| `new-sheet` | Puts on a blank sheet once the job is finished. Each job needs this or `--new-sheet`, including the first |
 | `scrap` | The same, but gives up an unfinished job |
 | `same-sheet` | After a restart with `--state`, says that the metal lies just as it did |
 
@@ -35,9 +35,15 @@ and 1 for any other failure. The table's `--buffer` is 8 segments by default and
 its `--speed` is 50 mm/s. `--flameout-at` and `--drop-at` can be repeated.
 
 Whenever the table starts, its sheet is unknown, since someone may have swapped the metal. No option
-skips this. If no sheet was saved, the commands print `sheet unknown`, and `send` exits with 1 at once,
-until you put on a blank sheet and give `new-sheet` or `scrap`. Without `--state` the table saves
-nothing, so a job that a restart interrupted can't be picked up.
+of the table's skips this. If no sheet was saved, the commands print `sheet unknown`, and a plain `send`
+exits with 1 at once, until you put on a blank sheet and give `new-sheet`, `scrap` or
+`send --new-sheet`. Without `--state` the table saves nothing, so a job that a restart interrupted
+can't be picked up.
+
+`--new-sheet` is your word that the metal is blank, so leave it out when you give a `send` again on
+the same metal. Start only one such `send` for each sheet, too. One that's still waiting to get through
+can't tell that another job has been cut meanwhile. Nor can its command name the sheet that it means,
+so if a whole job is cut while that's on its way, the table takes the cut metal for blank.
 
 There's no sign-in, so anyone who can reach the table can operate it.
 
@@ -110,7 +116,8 @@ on a client that's silent for five seconds, or takes five over one frame. It als
 command that it reads more than ten seconds after the connection's last one, even if it was the
 table that was held up. With `--state`, the command has to be saved in that time too. So a command
 takes effect within ten seconds of being sent, or never. A job begins with `status` too, which tells
-the sender the sheet to name in every `open`.
+the sender the sheet to name in every `open`. With `--new-sheet`, it gives `new_sheet` first, on a
+connection of its own, and names the sheet that this made, whose number is one more.
 
 | From the table | Fields | Meaning |
 |-|-|-|
@@ -166,11 +173,17 @@ Of the sender, in src/sender:
 - It sends segments in order, from right after the table's last cut, and never one that's known to
   be finished. What goes under a number is that segment of the job, as the file was parsed.
 - It believes a report exactly when that agrees with what it knows, so never a `cut` that jumps a
-  number. It keeps the first sheet that it was told, and names it whenever it asks for the table.
+  number. It keeps the first sheet that it was told, or the one that `--new-sheet` made, and names it
+  whenever it asks for the table.
 - An acknowledgment never counts as progress. `send` prints `done`, or exits with 0 after reading a
   job, only when the table has said that its last segment was cut.
-- It sends an operator's command at most once, and only after the table has answered. Sending a job
+- It sends an operator's command at most once, and only after the table has answered. A plain `send`
   gives no command but `status`.
+- `send` doesn't connect until the job file has been read without a mistake.
+- `send --new-sheet` gives no command but `status` and `new-sheet`, which the table refuses for an
+  unfinished job. It gives `new-sheet`, perhaps more than once, only when the last status showed
+  nothing left to cut, and every status so far has shown the same sheet and job. It goes on only with
+  a sheet that the table showed as blank, and that's the next after any other that it saw.
 
 Of the two sets of rules together, in src/together.stet, for any order of events and any delays:
 - However often the table restarts from its record, no segment is skipped, no finished one is cut
@@ -201,6 +214,8 @@ They don't say that nothing panics.
 - That changes take turns during a save, that they're saved in the folder that `--state` names, that
   the lock keeps a second table out, and that a failed save ends the table with 1.
 - That a file which is cut short, added to or overwritten is refused. That rests on a CRC-32.
+- That `send --new-sheet` gets its job cut, with one change of sheet, when the table is away or busy
+  or the command is lost, late or unanswered. That includes its ten seconds' wait before it asks again.
 - That each request is acted on and each report goes out promptly.
 - That `state.change`, the few lines between the callers and the table's rules, keeps each change.
 - That a command takes effect within ten seconds or never, whether it stalls, trickles in, or waits
