@@ -132,28 +132,34 @@ connection of its own, and names the sheet that this made, whose number is one m
 | `refused` | `reason` | The table then hangs up. An `open` gets `other_sheet` if it names another sheet, or else `other_job` if the sheet has another job, or else `unconfirmed_sheet` if a saved sheet is waiting, or else `unknown_sheet` if the sheet is unknown. `same_sheet` gets `nothing_saved` unless a saved sheet is waiting |
 
 ## What's proved
+The proofs are about what the table has on record, since it can't see the metal. If it's told that cut
+metal is blank, or starts from an old record, it can cut the same place twice.
+
+Below, the *record* is what `--state` saves. An *epoch* is a stretch of cutting between two
+interruptions, and a credit is good only in its own.
+
 Of the table's rules, in src/machine.stet and src/state.stet:
 - A sheet's cuts are segments 1, 2, 3 and so on, with none skipped and none repeated.
 - A segment is taken exactly when it's the next one and has a credit from the current epoch. The
   buffer never overflows.
 - A flameout or a lost sender empties the buffer and ends the epoch for good. After a flameout the
   buffer stays empty until `resume`, which is the only command that ends one.
-- A sender's reports begin with an `opened` that names the real sheet. They're whole and in order,
-  and add up to the table's real cuts, buffer and credits. src/tally.stet says what that means.
+- The table first tells a sender which sheet it's on. Its reports come in order, with none missing,
+  and add up to its real cuts, buffer and credits. src/tally.stet says what that means.
 - A new table's sheet is unknown, and an unknown sheet gets no sender and no cut. Only `new-sheet`,
   `scrap` and `same-sheet` make it known, and then it stays known. `same-sheet` works exactly when a
   saved sheet is waiting, and keeps its number, job and cuts.
-- A table that starts from another's record has its sheet, job, last cut and flameout. Its epoch is
-  no earlier, and is later if the other had a sender.
+- A table that restarts from its record has the same sheet, job, last cut and flameout. Credits from
+  before the restart buy nothing.
 - A free table with a known sheet accepts a sender unless its job has another id or length than the
-  sheet's, or it names another sheet. Only `new-sheet` and `scrap` change the sheet, and never under
-  a sender.
+  sheet's, or it names another sheet. Only `new-sheet` and `scrap` change the sheet, and never while
+  a sender has the table.
 - A connection that the table has let go can't deliver a segment, take reports or stop the next
   sender.
 
 Of its connections and its torch, in src/talk.stet, src/torch.stet and src/main.stet:
-- The table runs only the command that a client has just sent, so it never resumes by itself, or
-  takes a sheet for blank.
+- The table runs only the command that it has just read from a client, so it never resumes or calls a
+  sheet blank unasked. But a command that was delayed acts on whichever flameout or sheet it finds.
 - A sender's connection acts only for itself, and delivers only the segment that it has just read.
   It writes out all the reports that it takes, or else it ends. Ending lets go of the table.
 - Only the torch counts a cut, and only after its wait for that segment has come to its end. The
@@ -161,11 +167,14 @@ Of its connections and its torch, in src/talk.stet, src/torch.stet and src/main.
 
 Of saving, in src/record.stet, src/folder.stet, src/state.stet and src/main.stet:
 - A record reads back as it was written, and a file with any one byte changed is never read.
-- A table that has a folder makes no change to its record until a durable save of it has succeeded. A
-  change that's refused or taken back leaves the old record as the last one saved.
-- With `--state`, the table serves only after it has locked the folder, and starts from the record
-  that it read there. Only a missing file counts as nothing saved. Starting writes only that record
-  again, and no record if the file is damaged or can't be read.
+- A change to the record takes effect only once it's safely on the disk.
+- A change that's refused, or taken back for being late, ends with the old record on the disk. That
+  isn't so if the power fails before it has been taken back: the restart then finds the late change.
+- With `--state`, the table serves only after it has taken a lock, and starts from the record that it
+  read. Only a missing file counts as nothing saved. Starting writes only that record again, and no
+  record if the file is damaged or can't be read.
+
+That the table locks, reads and saves in the folder that `--state` names is only tested.
 
 Of the sender, in src/sender:
 - It sends one segment for each credit that it spends, and no more than were granted for the
@@ -179,11 +188,14 @@ Of the sender, in src/sender:
   job, only when the table has said that its last segment was cut.
 - It sends an operator's command at most once, and only after the table has answered. A plain `send`
   gives no command but `status`.
-- `send` doesn't connect until the job file has been read without a mistake.
+- `send` doesn't connect until it has read the job file and found no mistake. That it finds every
+  mistake is only tested.
 - `send --new-sheet` gives no command but `status` and `new-sheet`, which the table refuses for an
-  unfinished job. It gives `new-sheet`, perhaps more than once, only when the last status showed
-  nothing left to cut, and every status so far has shown the same sheet and job. It goes on only with
-  a sheet that the table showed as blank, and that's the next after any other that it saw.
+  unfinished job.
+- It gives `new-sheet` only when the table has just shown nothing left to cut, and has shown the same
+  sheet and job all along.
+- It goes on only with a sheet that the table showed with no job: the one that it first found, or the
+  very next. That it does change the sheet, and just once, is only tested.
 
 Of the two sets of rules together, in src/together.stet, for any order of events and any delays:
 - However often the table restarts from its record, no segment is skipped, no finished one is cut
@@ -211,15 +223,15 @@ They don't say that nothing panics.
 - That `--state` brings a job through a real restart. Tests kill the table, cut its power and fail its
   disk in the middle of saves, on a simulated disk. test/run.py kills the real build twenty times in
   one job. No test cuts a real disk's power.
-- That changes take turns during a save, that they're saved in the folder that `--state` names, that
-  the lock keeps a second table out, and that a failed save ends the table with 1.
+- That changes take turns during a save, that the lock keeps a second table out, and that a failed
+  save ends the table with 1.
 - That a file which is cut short, added to or overwritten is refused. That rests on a CRC-32.
 - That `send --new-sheet` gets its job cut, with one change of sheet, when the table is away or busy
   or the command is lost, late or unanswered. That includes its ten seconds' wait before it asks again.
-- That each request is acted on and each report goes out promptly.
+- That each request is acted on and each report goes out promptly. REVIEWS.md has an exception.
 - That `state.change`, the few lines between the callers and the table's rules, keeps each change.
 - That a command takes effect within ten seconds or never, whether it stalls, trickles in, or waits
-  for a frozen table or a slow disk.
+  for a frozen table or a slow disk. REVIEWS.md has an exception to this too.
 - That the torch stops while the sender can't print, and the job goes on once it can.
 - The torch's timing, that it stops at an interruption, and the planned faults.
 - Reading job files, that an edited path gets another id, and that a table which restarts with no
