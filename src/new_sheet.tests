@@ -1,6 +1,9 @@
 // These tests run `send --new-sheet` with the real table.
 import tasks
-import server/scenarios { CommandResult, HostProcess, checkpoint, host, kill, power_loss, start }
+import server/scenarios {
+  CommandResult, HostProcess, checkpoint, heal_network, host, kill, main_host, partition,
+  power_loss, start,
+}
 import server/scenarios { close, listen_at, wait, write_bytes }
 import /share/frames
 import /share/protocol { Open, Operate, Report, Request, Status }
@@ -179,6 +182,40 @@ test "after a restart in mid-job with nothing saved, `--new-sheet` doesn't begin
 
 const other_sheet = "the sheet has been changed, or the table has restarted"
 
+const lost = "lost the connection to the table"
+
+test "`send --new-sheet` doesn't wait for a table that's off or frozen" {
+  with_jobs(() => {
+    kill()
+    off = checkpoint()
+    expect run("send line.cut --new-sheet --retry-for 1m") == failed("can't reach the table")
+    expect checkpoint().at - off.at < 1000
+
+    start([])
+    frozen = checkpoint()
+    main_host().pause(10s)
+    expect run("send line.cut --new-sheet --retry-for 1m") == failed(lost)
+    expect checkpoint().at - frozen.at < 10_000
+    wait(13s)
+    expect run("status") == printed("idle; sheet unknown")
+  })
+}
+
+test "a `send --new-sheet` whose link was down doesn't cut in the next job's metal" {
+  with_jobs(() => {
+    since = checkpoint()
+    host("bench").write_file("line.cut", "move 0 0\ncut 30 40\n")
+    partition([host("bench")])
+    job = host("bench")
+      .start_command("--table server:8090 send line.cut --new-sheet", program: "sender")
+    wait(15s)
+    cut_bracket()
+    heal_network()
+    wait(1m)
+    expect numbers_cut(since) == from_to(1, 15) and job.exit_code() == 1
+  })
+}
+
 test "`send --new-sheet` waits for a table that hasn't started" {
   with_jobs(() => {
     kill()
@@ -254,6 +291,22 @@ test "a job isn't cut if another has had a new sheet while its command was on th
 }
 
 // ## A command that gets no answer
+
+test "a sender whose change of sheet gets no answer cuts nothing, and doesn't come back" {
+  with_jobs(() => {
+    sheet = status_on_the_wire().sheet
+    since = checkpoint()
+    job = send_through_tunnel("bracket.cut --new-sheet --retry-for 1m")
+    _ = write_bytes("far end", hold_command(), 200ms)
+    listen_at("near end", 7001)
+    expect write_bytes("near end", [], 1m).end is :refused
+    expect job.exit_code() == 1 and job.stdout() == "" and job.stderr() == "sender: {lost}\n"
+    expect cuts_since(since) == [] and run("status") == printed("idle; blank sheet")
+    expect status_on_the_wire().sheet == sheet + 1
+
+    expect run("send bracket.cut").exit_code == 0 and numbers_cut(since) == from_to(1, 15)
+  })
+}
 
 // Drops the sender's connection, and passes on its next ones in full until it exits.
 fn reconnect_until_exit(job: HostProcess) -> Int? {
