@@ -35,6 +35,16 @@ Options is cli.Cli { address as "--table HOST:PORT", command as "COMMAND" }
 
 claim never uses link.Link.send except [sending.send_job, blank.change_sheet, operator.run]
 
+// A command is the operator's word about the table as it is now. So whichever way it's given, it's
+// sent once, on the first try, and after the answer that starts the table's ten seconds.
+claim before link.Link.send(_, request) {
+  if request is :command(given) and given.command is not :status {
+    link.connect.calls.size <= 1
+      and link.Link.send.calls.size <= 1
+      and link.Link.receive returned :status(_)
+  }
+}
+
 // The exit code is 2 for a bad option or job file, and 1 for any other failure.
 fn main() -> u8 {
   claim operator.run.calls.size + sending.send_job.calls.size <= 1
