@@ -1,9 +1,7 @@
 # Notes
 
 ## Open questions about the spec
-- Should `send --new-sheet` wait while another sender is still cutting? The ticket asks for `send`'s
-  patience, and also for an exit on an unfinished job. It exits, because waiting would cut my job in
-  the metal that the other job has just used.
+None.
 
 ## Rules that must always hold
 1. No segment of my job is skipped, even one that was acknowledged and never reached the torch.
@@ -22,6 +20,7 @@
 12. `send --new-sheet` never gives up an unfinished job.
 13. A job file with a mistake leaves the table as it was.
 14. Without `--new-sheet`, `send` never changes the sheet.
+15. A change of sheet is tried once, even by `send --new-sheet`.
 
 ## Other rules
 - A dropped connection stops the torch and discards the buffer, and needs no `resume`.
@@ -48,21 +47,14 @@
 - The table serves one sender at a time. A second sender of the same job waits its turn, and one with
   another job is refused at once.
 - A sender keeps to the sheet that was on the table when it first got through. If that sheet goes,
-  even while it's waiting its turn, it stops with 1. With `--new-sheet`, it replaces only that sheet,
-  and only if no job has been opened on it since. It then keeps to the very next one, so of two that
-  start at the same instant, both may stop with 1.
-- `--new-sheet` is my word for one change of sheet, even on a table that starts while the sender is
-  waiting for it. After that change, a restart is the same as for a plain `send`.
-- `--retry-for` starts afresh once `--new-sheet` has changed the sheet.
+  even while it's waiting its turn, it stops with 1. With `--new-sheet`, it keeps to the sheet that it
+  made, and from then on a restart is the same as for a plain `send`.
 - Sending a job that the sheet already has in full cuts nothing, says so, and exits with 0.
 - The sheet can't be changed while a sender is connected, even during a flameout. Stop the sender first.
 - A flameout outlasts a reconnection and a change of sheet. `resume` works with no sender connected,
   and is refused if there's no flameout.
 - An operator's command is sent once and never retried. Its ten seconds count from when it's sent,
   which is once the table has answered. After that, `status` shows whether it took effect.
-- `send --new-sheet` is the exception. If its change of sheet gets no answer, it takes the next sheet
-  if that's on the table and blank, and prints how the table then stands. If the old one is still
-  there, it waits out the ten seconds, even past `--retry-for`, before it looks and asks again.
 - Each `--flameout-at` and `--drop-at` happens once in a run of the table, and not once for each sheet.
 - A job file with a mistake, or with no cuts, is refused before anything is sent.
 - A sheet belongs to the first job that's opened on it, so it takes `scrap` to change the job, even

@@ -22,7 +22,7 @@ resume from a third.
 | Sender command | What it does |
 |-|-|
 | `send FILE` | Cuts the job, or what's left of it, so it's safe to run again. If the table is away, busy or waiting for `same-sheet`, it keeps trying for `--retry-for` (a minute) |
-| `send FILE --new-sheet` | Reads the job, does what `new-sheet` does, and cuts the job from segment 1, with the same patience. If the sheet has an unfinished job, even this one or one that's being cut, it exits with 1 |
+| `send FILE --new-sheet` | Reads the job, does what `new-sheet` does, and cuts the job from segment 1. It tries the change of sheet once, and cuts nothing and exits with 1 if that fails or gets no answer. So it does if the sheet has an unfinished job, even this one or one that's being cut. `--retry-for` applies only after the change |
 | `status` | Shows what the table is doing |
 | `resume` | Carries on after a flameout |
 | `flameout` | Puts the arc out now |
@@ -41,9 +41,8 @@ exits with 1 at once, until you put on a blank sheet and give `new-sheet`, `scra
 can't be picked up.
 
 `--new-sheet` is your word that the metal is blank, so leave it out when you give a `send` again on
-the same metal. Start only one such `send` for each sheet, too. One that's still waiting to get through
-can't tell that another job has been cut meanwhile. Nor can its command name the sheet that it means,
-so if a whole job is cut while that's on its way, the table takes the cut metal for blank.
+the same metal. Its command can't name the sheet that it means, so if a whole job is cut while that's
+on its way, the table takes the cut metal for blank.
 
 There's no sign-in, so anyone who can reach the table can operate it.
 
@@ -186,16 +185,14 @@ Of the sender, in src/sender:
   whenever it asks for the table.
 - An acknowledgment never counts as progress. `send` prints `done`, or exits with 0 after reading a
   job, only when the table has said that its last segment was cut.
-- It sends an operator's command at most once, and only after the table has answered. A plain `send`
-  gives no command but `status`.
+- It sends an operator's command, or the change of sheet of `--new-sheet`, at most once, on its first
+  connection, and only after the table has answered. A plain `send` gives no command but `status`.
 - `send` doesn't connect until it has read the job file and found no mistake. That it finds every
   mistake is only tested.
 - `send --new-sheet` gives no command but `status` and `new-sheet`, which the table refuses for an
   unfinished job.
-- It gives `new-sheet` only when the table has just shown nothing left to cut, and has shown the same
-  sheet and job all along.
-- It goes on only with a sheet that the table showed with no job: the one that it first found, or the
-  very next. That it does change the sheet, and just once, is only tested.
+- It gives `new-sheet` only when the table has just shown nothing left to cut. It goes on only if the
+  answer shows the very next sheet, with no job.
 
 Of the two sets of rules together, in src/together.stet, for any order of events and any delays:
 - However often the table restarts from its record, no segment is skipped, no finished one is cut
@@ -226,8 +223,8 @@ They don't say that nothing panics.
 - That changes take turns during a save, that the lock keeps a second table out, and that a failed
   save ends the table with 1.
 - That a file which is cut short, added to or overwritten is refused. That rests on a CRC-32.
-- That `send --new-sheet` gets its job cut, with one change of sheet, when the table is away or busy
-  or the command is lost, late or unanswered. That includes its ten seconds' wait before it asks again.
+- That `send --new-sheet` gets its job cut when its change of sheet is answered, and how soon it
+  gives up when it isn't.
 - That each request is acted on and each report goes out promptly. REVIEWS.md has an exception.
 - That `state.change`, the few lines between the callers and the table's rules, keeps each change.
 - That a command takes effect within ten seconds or never, whether it stalls, trickles in, or waits

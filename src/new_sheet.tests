@@ -181,7 +181,7 @@ test "after a restart in mid-job with nothing saved, `--new-sheet` doesn't begin
 // ## A table that's away or busy
 
 const other_sheet = "the sheet has been changed, or the table has restarted"
-
+const busy = "a sender is using the table"
 const lost = "lost the connection to the table"
 
 test "`send --new-sheet` doesn't wait for a table that's off or frozen" {
@@ -216,27 +216,28 @@ test "a `send --new-sheet` whose link was down doesn't cut in the next job's met
   })
 }
 
-test "`send --new-sheet` waits for a table that hasn't started" {
-  with_jobs(() => {
+test "once the sheet has been changed, the sender waits for the table, for `--retry-for`" {
+  with_jobs(["--flameout-at", "6"], () => {
+    job = send_in_background("bracket.cut --new-sheet --retry-for 10s")
+    wait(1s)
     kill()
-    job = send_in_background("line.cut --new-sheet")
-    wait(50s)
-    start([])
-    expect job.wait_for_exit(2s) == 0 and job.stdout() == "{line_job_output}\n"
-    expect job.stderr() == "can't reach the table; trying again\n"
+    since = checkpoint()
+    expect job.wait_for_exit(1m) == 1 and job.stderr().ends_with("sender: can't reach the table\n")
+    expect 10_000 <= checkpoint().at - since.at <= 12_000
   })
 }
 
-test "`send --new-sheet` gives up after `--retry-for`" {
-  with_jobs(() => {
-    kill()
+test "once the sheet has been changed, the same sender carries on after a restart" {
+  with_jobs(["--state", "state", "--flameout-at", "6"], () => {
     since = checkpoint()
-    expect run("send line.cut --new-sheet --retry-for 10s") == CommandResult {
-      exit_code: 1,
-      stderr: "can't reach the table; trying again\nsender: can't reach the table\n",
-    }
-
-    expect 10_000 <= checkpoint().at - since.at <= 12_000
+    job = send_in_background("bracket.cut --new-sheet")
+    wait(1s)
+    kill()
+    wait(2s)
+    start(["--listen", "0.0.0.0:8090", "--speed", "2000", "--state", "state"])
+    expect run("same-sheet").exit_code == 0 and run("resume").exit_code == 0
+    expect job.wait_for_exit(10s) == 0 and job.stdout().ends_with("\ndone: 15 of 15 cut\n")
+    expect numbers_cut(since) == from_to(1, 15)
   })
 }
 
@@ -252,15 +253,13 @@ test "`send --new-sheet` doesn't wait for a job that's being cut, or disturb it"
   })
 }
 
-test "`send --new-sheet` waits for the sender of a finished job to let go" {
+test "`send --new-sheet` doesn't wait for the sender of a finished job to let go" {
   with_jobs(() => {
     cut_bracket()
     open = Request.open(Open { job: status_on_the_wire().job else panic("no job") })
     _ = write_bytes("silent sender", open.frame(), 200ms)
-    expect run("send line.cut --new-sheet") == CommandResult {
-      ..printed(line_job_output),
-      stderr: "a sender is using the table; trying again\n",
-    }
+    expect run("send line.cut --new-sheet") == failed(busy)
+    expect run("status") == printed("waiting for segments; 15 of 15 cut, 0 in the buffer")
   })
 }
 
@@ -308,63 +307,24 @@ test "a sender whose change of sheet gets no answer cuts nothing, and doesn't co
   })
 }
 
-// Drops the sender's connection, and passes on its next ones in full until it exits.
-fn reconnect_until_exit(job: HostProcess) -> Int? {
-  since = checkpoint()
-  while job.exit_code() is none and checkpoint().at - since.at < 30_000 {
-    listen_at("near end", 7001)
-    far_end = "far end at {checkpoint().at}"
-    var answer = List<u8>()
-    loop {
-      request = write_bytes("near end", answer, 200ms)
-      if request.end is :refused { break }
-      answer = write_bytes(far_end, request.bytes(), 200ms).bytes()
-      if request.is_closed() {
-        close(far_end)
-        break
-      }
-    }
-  }
-
-  job.exit_code()
-}
-
-test "the sheet is changed once, whether its command is lost, or late, or only the answer is lost" {
+test "a sender whose change of sheet is lost or late doesn't give it again" {
   with_jobs(() => {
     cut_bracket()
-    sheet = status_on_the_wire().sheet
-    since = checkpoint()
-    job = send_through_tunnel("line.cut --new-sheet --retry-for 5s")
-    held = hold_command()
-    arrival = each(some(0s), some(4s), none)
-    exit_code = tasks.all(
-      () => {
-        wait(200ms)
-        reconnect_until_exit(job)
-      },
-      () => if arrival is some(delay) {
-        wait(delay)
-        expect not write_bytes("far end", held, 200ms).bytes().is_empty()
-      },
-    ).0
-
-    expect exit_code == 0 and job.stdout() == "{line_job_output}\n"
-    expect job.stderr() == "lost the connection to the table; trying again\n"
-    expect cuts_since(since) == ["cut 1: 0,0 -> 30,40"]
-    expect run("status") == printed("idle; 1 of 1 cut, 0 in the buffer")
-    expect status_on_the_wire().sheet == sheet + 1
-  })
-}
-
-test "a job isn't cut if another has used the sheet whose answer was lost" {
-  with_jobs(() => {
+    before = status_on_the_wire()
     since = checkpoint()
     job = send_through_tunnel("line.cut --new-sheet")
-    _ = write_bytes("far end", hold_command(), 200ms)
-    expect run("send bracket.cut").exit_code == 0
-    expect reconnect_until_exit(job) == 1 and job.stderr().ends_with("sender: {other_sheet}\n")
-    expect run("status") == printed("idle; 15 of 15 cut, 0 in the buffer")
-    expect numbers_cut(since) == from_to(1, 15)
+    held = hold_command()
+    listen_at("near end", 7001)
+    is_late = each(false, true)
+    if is_late {
+      wait(4s)
+      expect not write_bytes("far end", held, 200ms).bytes().is_empty()
+    }
+
+    expect write_bytes("near end", [], 1m).end is :refused
+    expect job.exit_code() == 1 and job.stdout() == "" and job.stderr() == "sender: {lost}\n"
+    expect cuts_since(since) == []
+    expect status_on_the_wire().sheet == before.sheet + if is_late { 1 } else { 0 }
   })
 }
 
@@ -374,10 +334,10 @@ test "a change of sheet that was saved just before a power cut still needs `same
     job = send_through_tunnel("line.cut --new-sheet")
     _ = write_bytes("far end", hold_command(), 200ms)
     restart()
-    expect reconnect_until_exit(job) is none and cuts_since(since) == []
-    expect job.stdout() == "idle; sheet unknown; saved: blank sheet\n"
+    expect job.wait_for_exit(10s) == 1 and cuts_since(since) == []
+    expect run("status") == printed("idle; sheet unknown; saved: blank sheet")
     expect run("same-sheet") == printed("idle; blank sheet")
-    expect reconnect_until_exit(job) == 0 and numbers_cut(since) == [1]
+    expect run("send line.cut").exit_code == 0 and numbers_cut(since) == [1]
   })
 }
 
@@ -391,7 +351,7 @@ test "of several senders that start at once with `--new-sheet`, no more than one
     expect done <= 1 and cuts_since(since) == each_cut_once.first_items(5 * done)
     for result in results.filter(result => result.exit_code != 0) {
       expect result.exit_code == 1
-      expect [unfinished, other_sheet].any(why => result.stderr.ends_with("sender: {why}\n"))
+      expect [unfinished, busy, other_sheet].any(why => result.stderr == "sender: {why}\n")
     }
   })
 }
@@ -415,8 +375,14 @@ test "whatever fails, `--new-sheet` changes the sheet once and the job is cut on
       return
     }
 
-    if job.exit_code() is some(137 | 143) {
-      // The sender itself got SIGKILL or SIGTERM, so the operator gives what's left to do.
+    got_no_answer = job.exit_code() == 1 and job.stdout() == ""
+    if got_no_answer {
+      expect [lost, "can't reach the table"].any(why => job.stderr() == "sender: {why}\n")
+      expect cuts_since(since) == []
+    }
+
+    if got_no_answer or job.exit_code() is some(137 | 143) {
+      // After that, or a SIGKILL or SIGTERM of the sender, the operator gives what's left to do.
       option = if status_on_the_wire() == before { " --new-sheet" } else { "" }
       expect run("send line.cut{option}").exit_code == 0
     } else {

@@ -291,22 +291,22 @@ def test_held_up_output():
 
 
 def test_short_jobs():
-    """Each job follows the last at once, and the first is sent before the table has started."""
+    """Each job follows the last at once. One that's sent before the table has started isn't cut."""
     send = sender(PORT, "send", BRACKET, "--new-sheet")
-    with running(send, "sender.log") as job:
-        wait_for_line("sender.log", "can't reach the table")
-        with new_table("--speed", "20000", "--state", "short", "--drop-at", "15"):
-            assert job.wait(TIME_LIMIT) == 0, lines_of("sender.log")
-            assert lines_of("sender.log").count("idle; blank sheet") == 1
-            for _ in range(9):
-                done = subprocess.run(send, capture_output=True, text=True, timeout=TIME_LIMIT)
-                assert done.returncode == 0 and done.stdout.splitlines() == [
-                    "idle; blank sheet",
-                    "starting at segment 1 of 15",
-                    *(f"cut {n} of 15" for n in range(1, 16)),
-                    "done: 15 of 15 cut",
-                ], done
-            assert operate("status") == "idle; 15 of 15 cut, 0 in the buffer\n"
+    early = subprocess.run(send, capture_output=True, text=True, timeout=TIME_LIMIT)
+    assert early.returncode == 1 and early.stderr == "sender: can't reach the table\n", early
+    with new_table("--speed", "20000", "--state", "short", "--drop-at", "15"):
+        first = subprocess.run(send, capture_output=True, text=True, timeout=TIME_LIMIT)
+        assert first.returncode == 0 and first.stdout.count("idle; blank sheet") == 1, first
+        for _ in range(9):
+            done = subprocess.run(send, capture_output=True, text=True, timeout=TIME_LIMIT)
+            assert done.returncode == 0 and done.stdout.splitlines() == [
+                "idle; blank sheet",
+                "starting at segment 1 of 15",
+                *(f"cut {n} of 15" for n in range(1, 16)),
+                "done: 15 of 15 cut",
+            ], done
+        assert operate("status") == "idle; 15 of 15 cut, 0 in the buffer\n"
 
 
 def test_long_job(size):

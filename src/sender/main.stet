@@ -27,7 +27,7 @@ type Command =
 
 data Send {
   new_sheet: Bool,           // first put a blank sheet on the table, as new-sheet does
-  retry_for: Duration = 1m,  // how long to keep trying when the table is away or busy
+  retry_for: Duration = 1m,  // how long to keep trying the job when the table is away or busy
 }
 
 Send is cli.Cli
@@ -87,7 +87,7 @@ fn send(address: settings.Peer, file: cli.File, options: Send) -> u8 {
   text = io.read_text(file.path()) catch e { return io.report(2, "sender: {e}") }
   segments = path.parse(text) catch e { return io.report(2, "sender: {file}: {e}") }
   {
-    sheet = if options.new_sheet { blank.change_sheet(address, options.retry_for) } else { none }
+    sheet = if options.new_sheet { blank.change_sheet(address) } else { none }
     sending.send_job(address, segments, sheet, options.retry_for)
   } catch e {
     return io.report(1, "sender: {e}")

@@ -217,52 +217,18 @@ test "the job is opened on the new sheet by name, and the command isn't given ag
   })
 }
 
-test "a sender that has had to wait replaces only the sheet that it first found, as it was" {
-  (status, message) = each(
-    (used(7, 0), "the job on this sheet isn't finished"),
-    (used(8, 1), "the job on this sheet isn't finished"),
-    (used(7, 2), "the sheet on the table belongs to another job"),
-    (used(8, 2), "the sheet has been changed, or the table has restarted"),
-    (status_of(8), "the sheet has been changed, or the table has restarted"),
+test "a change of sheet that's refused, unanswered or not the next blank one isn't tried again" {
+  (answer, message): (List<Report>, Str) = each(
+    ([], "lost the connection to the table"),
+    ([:refused(Refused { reason: :busy })], "a sender is using the table"),
+    ([status_of(9)], "the sheet has been changed, or the table has restarted"),
+    ([used(8, 2)], "the sheet has been changed, or the table has restarted"),
   )
   with_sender("send steps.cut --new-sheet", job => {
     expect tell([]) == [ask_status]
     expect tell([status_of(7)]) == [ask_new_sheet]
-    _ = tell([:refused(Refused { reason: :busy })])
-    expect hang_up() == [ask_status]
-    expect tell([status]).is_empty()
-    expect job.wait_for_exit(1s) == 1 and job.stderr().ends_with("sender: {message}\n")
-  })
-}
-
-test "an unanswered `new_sheet` is given again only after ten seconds, and within `--retry-for`" {
-  with_sender("send steps.cut --new-sheet --retry-for 5s", job => {
-    expect tell([]) == [ask_status]
-    expect tell([status_of(7)]) == [ask_new_sheet]
-    expect hang_up() == [ask_status]
-    expect tell([status_of(7)]).is_empty()
-    wait(7s)
+    expect tell(answer).is_empty()
     expect hang_up().is_empty()
-    expect hang_up() == [ask_status]
-    expect tell([status_of(7)]) == [ask_new_sheet]
-
-    expect hang_up().is_empty()
-    expect job.exit_code() == 1 and job.stdout() == ""
-    expect job.stderr().ends_with("sender: lost the connection to the table\n")
-  })
-}
-
-test "a status that was asked for within the ten seconds doesn't end the doubt, however late it is" {
-  with_sender("send steps.cut --new-sheet", _ => {
-    expect tell([]) == [ask_status]
-    expect tell([status_of(7)]) == [ask_new_sheet]
-    for _ in 0..2 {
-      expect hang_up() == [ask_status]
-      wait(3s)
-    }
-
-    expect hang_up() == [ask_status]
-    wait(4.5s)
-    expect tell([status_of(7)]).is_empty()
+    expect job.exit_code() == 1 and job.stdout() == "" and job.stderr() == "sender: {message}\n"
   })
 }
