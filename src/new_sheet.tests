@@ -8,6 +8,7 @@ import server/scenarios { close, listen_at, wait, write_bytes }
 import /share/frames
 import /share/protocol { Open, Operate, Report, Request, Status }
 import ./recovery { from_to, numbers_cut, send_in_background }
+import ./relay { Quality, start_through_relay, with_relay }
 import ./shop { bracket, cuts_since, each_cut_once, failed, printed, run, with_new_shop }
 
 with scenarios
@@ -287,6 +288,36 @@ test "a job isn't cut if another has had a new sheet while its command was on th
     expect job.wait_for_exit(1s) == 1 and job.stderr() == "sender: {other_sheet}\n"
     expect job.stdout() == "" and numbers_cut(since) == from_to(1, 15)
   })
+}
+
+// ## A change of sheet that's held up
+
+const used = "the table has been used since the command was given"
+
+fn start_held_change() -> HostProcess {
+  expect run("new-sheet") == printed("idle; blank sheet")
+  start_through_relay(each("send line.cut --new-sheet", "new-sheet", "scrap"))
+}
+
+test "a change of sheet that's held up while a job is cut leaves that job finished" {
+  with_jobs(() => with_relay(Quality { hold: 2s }, () => {
+    since = checkpoint()
+    held = start_held_change()
+    wait(100ms)
+    expect run(each("send bracket.cut", "send bracket.cut --new-sheet")).exit_code == 0
+    _ = held.wait_for_exit(5s)
+    expect run("status") == printed("idle; 15 of 15 cut, 0 in the buffer")
+    expect held.exit_code() == 1 and held.stdout() == "" and held.stderr() == "sender: {used}\n"
+    expect run("send bracket.cut").exit_code == 0 and numbers_cut(since) == from_to(1, 15)
+  }))
+}
+
+test "a change of sheet that's held up works if nothing is done meanwhile" {
+  with_jobs(() => with_relay(Quality { hold: 2s }, () => {
+    held = start_held_change()
+    expect held.wait_for_exit(1.9s) is none
+    expect held.wait_for_exit(1s) == 0 and held.stdout().starts_with("idle; blank sheet\n")
+  }))
 }
 
 // ## A command that gets no answer

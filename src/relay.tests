@@ -1,0 +1,46 @@
+// A relay that stands between senders and the table in a scene, and plays a bad link.
+import net
+import tasks
+import server/scenarios { HostProcess, host, wait }
+
+pub data Quality {
+  hold: Duration = 0s,  // How long it holds a change of sheet.
+}
+
+// The relay runs until the scene returns.
+pub fn with_relay(quality: Quality, scene: fn()) {
+  tasks.cancel_when(
+    () => {
+      wait(10ms)
+      scene()
+    },
+    () => host("relay").run_function(() => {
+      listener = net.listen("0.0.0.0", 7001)
+      tasks.workers(max_tasks: 8, () => listener.next_client(), near => carry(near, quality))
+    }),
+  )
+}
+
+pub fn start_through_relay(command: Str) -> HostProcess {
+  host("desk").start_command("--table relay:7001 {command}", program: "sender")
+}
+
+// Whichever end hangs up, the relay hangs up on the other.
+fn carry(near: net.Conn, quality: Quality) {
+  far = net.connect("server", 8090) catch _ { return }
+  tasks.cancel_when(
+    () => pass_reports(far, near) catch _ {},
+    () => pass_requests(near, far, quality.hold) catch _ {},
+  )
+}
+
+fn pass_requests(near: net.Conn, far: net.Conn, hold: Duration) {
+  while near.next() is some(bytes) {
+    if bytes.contains(`"new_sheet"`) or bytes.contains(`"scrap"`) { _ = tasks.sleep(hold) }
+    far.add(bytes)
+  }
+}
+
+fn pass_reports(far: net.Conn, near: net.Conn) {
+  while far.next() is some(bytes) { near.add(bytes) }
+}
