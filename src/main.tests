@@ -359,6 +359,78 @@ test "a sheet can't be changed under a sender, and an unfinished one has to be s
   })
 }
 
+type Use = open_job | cut | leave | change_sheet | drill
+type Uses = List<Use> where it.size <= 5
+
+// What others have done with the table, which has a job of two segments.
+type Others { has_sender: Bool = false, has_job: Bool = false, cuts: Count = 0, epoch: Epoch = 0 }
+
+// Does that if it can be done. Returns whether it has changed what's on the table.
+fn Others.act(edit self, use: Use) -> Bool {
+  match use {
+    :open_job if not @has_sender => {
+      expect send_bytes("sender", open_frame(2)).first() is some(:opened(_))
+      @has_sender = true
+      return not replace(edit @has_job, true)
+    }
+    :cut if @has_sender and @cuts < 2 => {
+      @cuts += 1
+      expect deliver("sender", @epoch, [@cuts]).has(cut(@cuts))
+      return true
+    }
+    :leave if @has_sender => {
+      close("sender")
+      wait(10ms)
+      (@has_sender, @epoch) = (false, @epoch + 1)
+    }
+    :change_sheet if not @has_sender => {
+      expect operate(:scrap) is [:status(_)]
+      close("operator")
+      (@has_job, @cuts) = (false, 0)
+      return true
+    }
+    :drill => {
+      expect operate(:flameout) + operate(:resume) is [:status(_), :status(_)]
+      close("operator")
+      @epoch += 1
+    }
+    else => {}
+  }
+
+  false
+}
+
+// With `asks` of 0, the command is the client's first message.
+type Asks = Int where 0 <= it <= 2
+
+test "a change of sheet works only if nobody has used the table since its client's first answer" (
+  earlier: Uses,
+  meanwhile: Uses,
+  asks: Asks,
+) {
+  order = each(Command.new_sheet, :scrap)
+  with_table(["--speed", "1000000"], () => {
+    var others = Others {}, was_used = false
+    for use in earlier { _ = others.act(use) }
+    if asks > 0 { _ = send_bytes("client", command(:status).frame()) }
+    for use in meanwhile {
+      if others.act(use) and asks > 0 { was_used = true }
+    }
+
+    if asks > 1 { _ = send_bytes("client", command(:status).frame()) }
+    before = table_status()
+    answer = send_bytes("client", command(order).frame())
+    after = table_status()
+    is_unfinished = order is :new_sheet and others.has_job and others.cuts < 2
+    if others.has_sender or is_unfinished or was_used {
+      why = if others.has_sender { "busy" } else if is_unfinished { "unfinished" } else { "used" }
+      expect after == before and answer is [:refused(refusal)] and refusal.reason.name == why
+    } else {
+      expect answer == [:status(after)] and after.sheet == before.sheet + 1 and after.job is none
+    }
+  })
+}
+
 test "a planned drop loses the report of a cut, which the sender learns of on its return" {
   with_table(["--drop-at", "1"], () => {
     _ = open("first")
