@@ -1,7 +1,9 @@
 # Notes
 
 ## Open questions about the spec
-None.
+- Should a partly cut segment also stop a `scrap` that was on its way? The ticket lists a changed
+  sheet, a job's first opening and a finished segment, so only those do. A `scrap` still works if a
+  sender came back to the old job meanwhile, and left again before it finished a segment.
 
 ## Rules that must always hold
 1. No segment of my job is skipped, even one that was acknowledged and never reached the torch.
@@ -20,7 +22,8 @@ None.
 12. `send --new-sheet` never gives up an unfinished job.
 13. A job file with a mistake leaves the table as it was.
 14. Without `--new-sheet`, `send` never changes the sheet.
-15. A change of sheet is tried once, even by `send --new-sheet`.
+15. A change of sheet is tried once, even by `send --new-sheet`. It never takes metal for blank if a
+    segment was finished in it while the command was on its way.
 
 ## Other rules
 - A dropped connection stops the torch and discards the buffer, and needs no `resume`.
@@ -51,6 +54,8 @@ None.
   made, and from then on a restart is the same as for a plain `send`.
 - Sending a job that the sheet already has in full cuts nothing, says so, and exits with 0.
 - The sheet can't be changed while a sender is connected, even during a flameout. Stop the sender first.
+- A client that changes the sheet twice on one connection has its second command judged by the answer
+  to its first.
 - A flameout outlasts a reconnection and a change of sheet. `resume` works with no sender connected,
   and is refused if there's no flameout.
 - An operator's command is sent once and never retried. Its ten seconds count from when it's sent,

@@ -41,8 +41,11 @@ exits with 1 at once, until you put on a blank sheet and give `new-sheet`, `scra
 can't be picked up.
 
 `--new-sheet` is your word that the metal is blank, so leave it out when you give a `send` again on
-the same metal. Its command can't name the sheet that it means, so if a whole job is cut while that's
-on its way, the table takes the cut metal for blank.
+the same metal.
+
+`new-sheet`, `scrap` and `--new-sheet` change nothing if the sheet was changed, a job was first opened
+on it or a segment was finished while the command was on its way. That counts from the table's first
+answer to that sender, which then exits with 1 and `the table has been used since the command was given`.
 
 There's no sign-in, so anyone who can reach the table can operate it.
 
@@ -128,7 +131,7 @@ connection of its own, and names the sheet that this made, whose number is one m
 | `flameout` | `last_cut` | The buffer and all credits are gone. `start` follows when the operator resumes |
 | `ping` | | Sent each second. Either side hangs up after five seconds of silence |
 | `status` | `sheet`, `is_sheet_known`, `has_saved_sheet`, `job`, `last_cut`, `buffered`, `has_sender`, `is_flamed_out` | How the table stands. While `has_saved_sheet` is true, `sheet`, `job` and `last_cut` are the saved ones |
-| `refused` | `reason` | The table then hangs up. An `open` gets `other_sheet` if it names another sheet, or else `other_job` if the sheet has another job, or else `unconfirmed_sheet` if a saved sheet is waiting, or else `unknown_sheet` if the sheet is unknown. `same_sheet` gets `nothing_saved` unless a saved sheet is waiting |
+| `refused` | `reason` | The table then hangs up. An `open` gets `other_sheet` if it names another sheet, or else `other_job` if the sheet has another job, or else `unconfirmed_sheet` if a saved sheet is waiting, or else `unknown_sheet` if the sheet is unknown. `same_sheet` gets `nothing_saved` unless a saved sheet is waiting. A change of sheet gets `busy` if there's a sender, or else `unfinished` (not for `scrap`), or else `used` if `sheet`, `job` or `last_cut` differs from the connection's first `status`. One that's the connection's first message never gets `used` |
 
 ## What's proved
 The proofs are about what the table has on record, since it can't see the metal. If it's told that cut
@@ -158,7 +161,9 @@ Of the table's rules, in src/machine.stet and src/state.stet:
 
 Of its connections and its torch, in src/talk.stet, src/torch.stet and src/main.stet:
 - The table runs only the command that it has just read from a client, so it never resumes or calls a
-  sheet blank unasked. But a command that was delayed acts on whichever flameout or sheet it finds.
+  sheet blank unasked. But a `resume` that was delayed ends whichever flameout it finds.
+- If the table has answered on a connection, that connection's first change of sheet works only while
+  the sheet, its job and its last cut are as that first answer showed. The other refusals come first.
 - A sender's connection acts only for itself, and delivers only the segment that it has just read.
   It writes out all the reports that it takes, or else it ends. Ending lets go of the table.
 - Only the torch counts a cut, and only after its wait for that segment has come to its end. The

@@ -45,7 +45,8 @@ pub data Delivery { epoch: Epoch, number: Count, segment: Segment }
 
 pub data Operate { command: Command }
 
-// `new_sheet` refuses to take off a sheet whose job is unfinished, and `scrap` doesn't.
+// `new_sheet` refuses to take off a sheet whose job is unfinished, and `scrap` doesn't. Both
+// are refused if the sheet, its job or its last cut has changed since the client's first answer.
 // `same_sheet` says that the metal lies just as it did when the sheet was saved.
 pub type Command = status | flameout | resume | new_sheet | scrap | same_sheet
 
@@ -104,6 +105,7 @@ pub table Refusal   | message: LogLine {
   nothing_saved     | "there's no saved sheet to confirm"
   not_flamed_out    | "there's no flameout to resume from"
   unfinished        | "the job on this sheet isn't finished"
+  used              | "the table has been used since the command was given"
 }
 
 // Whether the bytes are exactly one frame, which holds this message.

@@ -1,7 +1,7 @@
 // The table's rules: its buffer, its credits and its progress through a job. Nothing here waits.
 // A method that has something to tell the sender returns the reports, in order.
 import /share/protocol { Count, Credit, Delivery, Epoch, Flameout, Job, Numbered, Open }
-import /share/protocol { Opened, Refusal, Report, SheetId, Start }
+import /share/protocol { Opened, Refusal, Report, SheetId, Start, Status }
 import ./record { Record, Sheet }
 
 pub type Capacity = Int where 1 <= it <= protocol.max_buffer_size
@@ -305,9 +305,12 @@ pub fn Machine.confirm_sheet(edit self) fails Refusal {
 }
 
 // Puts a blank sheet on the table. Nothing else forgets a job, so sending a finished one again
-// can't cut the same metal twice.
-pub fn Machine.change_sheet(edit self, may_scrap: Bool) fails Refusal {
-  claim succeeds == (not old @has_sender and (may_scrap or old @last_cut == segments_in(old @job)))
+// can't cut the same metal twice. `seen` is how the table stood when the command was given, if
+// that's known.
+pub fn Machine.change_sheet(edit self, may_scrap: Bool, seen: Status? = none) fails Refusal {
+  spec is_free = not old @has_sender and (may_scrap or old @last_cut == segments_in(old @job))
+  claim succeeds == (is_free and is_unused_since(old self, seen))
+  claim (fails :used) == (is_free and not is_unused_since(old self, seen))
   claim if succeeds {
     @sheet != old @sheet and @is_sheet_known and @job is none
   } else {
@@ -316,6 +319,10 @@ pub fn Machine.change_sheet(edit self, may_scrap: Bool) fails Refusal {
 
   if @has_sender { fail :busy }
   if @last_cut < segments_in(@job) and not may_scrap { fail :unfinished }
+  if seen is some(was) and (was.sheet, was.job, was.last_cut) != (@sheet, @job, @last_cut) {
+    fail :used
+  }
+
   self = Machine {
     ..self,
     sheet: @sheet + 1,
@@ -324,5 +331,13 @@ pub fn Machine.change_sheet(edit self, may_scrap: Bool) fails Refusal {
     job: none,
     last_cut: 0,
     finished: proof_only([]),
+  }
+}
+
+// A sheet never comes back, and never loses its job or a cut. So if these are as they were, the
+// sheet hasn't been changed, no job has been first opened on it, and no segment has been finished.
+pub spec fn is_unused_since(machine: Machine, seen: Status?) -> Bool {
+  if seen is some(was) {
+    machine.sheet == was.sheet and machine.job == was.job and machine.last_cut == was.last_cut
   }
 }

@@ -423,11 +423,29 @@ test "a change of sheet works only if nobody has used the table since its client
     after = table_status()
     is_unfinished = order is :new_sheet and others.has_job and others.cuts < 2
     if others.has_sender or is_unfinished or was_used {
-      why = if others.has_sender { "busy" } else if is_unfinished { "unfinished" } else { "used" }
-      expect after == before and answer is [:refused(refusal)] and refusal.reason.name == why
+      why: Refusal = if others.has_sender {
+        :busy
+      } else if is_unfinished {
+        :unfinished
+      } else {
+        :used
+      }
+
+      expect after == before and answer == [refused(why)]
     } else {
       expect answer == [:status(after)] and after.sheet == before.sheet + 1 and after.job is none
     }
+  })
+}
+
+test "a client's own change of sheet doesn't count against its next, but another's does" {
+  with_table(() => {
+    for order in [Command.status, :new_sheet, :scrap, :new_sheet] {
+      expect operate(order) is [:status(_)]
+    }
+
+    expect send_bytes("other", command(:scrap).frame()) is [:status(_)]
+    expect operate(:scrap) == [refused(:used)]
   })
 }
 

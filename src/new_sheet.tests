@@ -182,6 +182,7 @@ test "after a restart in mid-job with nothing saved, `--new-sheet` doesn't begin
 // ## A table that's away or busy
 
 const other_sheet = "the sheet has been changed, or the table has restarted"
+const used = "the table has been used since the command was given"
 const busy = "a sender is using the table"
 const lost = "lost the connection to the table"
 
@@ -285,14 +286,12 @@ test "a job isn't cut if another has had a new sheet while its command was on th
     held = hold_command()
     cut_bracket()
     expect write_bytes("near end", write_bytes("far end", held, 200ms).bytes(), 200ms).is_closed()
-    expect job.wait_for_exit(1s) == 1 and job.stderr() == "sender: {other_sheet}\n"
+    expect job.wait_for_exit(1s) == 1 and job.stderr() == "sender: {used}\n"
     expect job.stdout() == "" and numbers_cut(since) == from_to(1, 15)
   })
 }
 
 // ## A change of sheet that's held up
-
-const used = "the table has been used since the command was given"
 
 fn start_held_change() -> HostProcess {
   expect run("new-sheet") == printed("idle; blank sheet")
@@ -374,15 +373,15 @@ test "a change of sheet that was saved just before a power cut still needs `same
 
 // ## Races and faults
 
-test "of several senders that start at once with `--new-sheet`, no more than one cuts" {
+test "of several senders that start at once with `--new-sheet`, just one cuts" {
   with_new_shop(() => {
     since = checkpoint()
     results = simulate(only: [], () => tasks.map_index(3, _ => run("send steps.cut --new-sheet")))
     done = results.count(result => result.exit_code == 0)
-    expect done <= 1 and cuts_since(since) == each_cut_once.first_items(5 * done)
+    expect done == 1 and cuts_since(since) == each_cut_once
     for result in results.filter(result => result.exit_code != 0) {
       expect result.exit_code == 1
-      expect [unfinished, busy, other_sheet].any(why => result.stderr == "sender: {why}\n")
+      expect [unfinished, busy, used, other_sheet].any(why => result.stderr == "sender: {why}\n")
     }
   })
 }

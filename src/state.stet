@@ -296,13 +296,15 @@ pub fn State.drop_sender(edit self) {
 
 // ## For the operator
 
-pub fn State.run(edit self, command: Command) -> Status {
+// `seen` is how the table stood when the command was given, if that's known.
+pub fn State.run(edit self, command: Command, seen: Status? = none) -> Status {
   spec was = old @machine
+  spec may_change = not was.has_sender and machine.is_unused_since(was, seen)
   claim succeeds == match command {
     :status | :flameout => true
     :resume => was.is_flamed_out
-    :new_sheet => not was.has_sender and (was.job is none or was.last_cut == was.job?.segments)
-    :scrap => not was.has_sender
+    :new_sheet => may_change and (was.job is none or was.last_cut == was.job?.segments)
+    :scrap => may_change
     :same_sheet => was.has_saved_sheet
   }
 
@@ -344,8 +346,8 @@ pub fn State.run(edit self, command: Command) -> Status {
     :status => {}
     :flameout => if not @machine.is_flamed_out { @flame_out() }
     :resume => @outbox.append(@machine.resume())
-    :new_sheet => @machine.change_sheet(may_scrap: false)
-    :scrap => @machine.change_sheet(may_scrap: true)
+    :new_sheet => @machine.change_sheet(may_scrap: false, seen)
+    :scrap => @machine.change_sheet(may_scrap: true, seen)
     :same_sheet => @machine.confirm_sheet()
   }
 

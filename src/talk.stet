@@ -3,7 +3,7 @@
 import tasks
 import server/listener
 import /share/frames
-import /share/protocol { Open, Refusal, Refused, Report, Request }
+import /share/protocol { Command, Open, Refusal, Refused, Report, Request, Status }
 import /share/protocol { command_time_limit, ping_interval, silence_limit }
 import ./state { Dropped, LinkId, State }
 
@@ -48,18 +48,22 @@ fn serve_client(edit connection: listener.Connection) {
     last read_request returned :open(asked) and asked == request
   }
 
-  var deadline = Clock.monotonic() + command_time_limit
+  // A change of sheet is judged by the first answer that its client got.
+  claim before run_command(_, seen, _) { has_changed_sheet() or is_first_answer(seen) }
+  claim never uses State.run except [run_command]
+
+  var deadline = Clock.monotonic() + command_time_limit, seen: Status? = none
   loop {
+    invariant has_changed_sheet() or is_first_answer(seen)
+
     connection.mark_idle()  // A shutdown doesn't wait for a connection that is between requests.
     match read_request(edit connection) {
       :command(operate) => {
         // A client sends a command only once its last one has been answered, so this bounds its
         // age. The listener's time limits don't, since they leave out time that the table has lost.
         read_at = Clock.monotonic()
-        status = state.change_in_time(
-          () => if Clock.monotonic() > deadline { fail listener.EndReason.idle },
-          now => now.run(operate.command),
-        )
+        status = run_command(operate.command, seen, deadline)
+        if seen is none or operate.command is :new_sheet | :scrap { seen = status }
         deadline = read_at + command_time_limit
         connection.send(Report.status(status).frame())
       }
@@ -67,6 +71,27 @@ fn serve_client(edit connection: listener.Connection) {
       :segment(_) | :pong => fail Refusal.unexpected
     }
   }
+}
+
+// A client's own change of sheet doesn't count against its next one.
+spec fn has_changed_sheet() -> Bool {
+  any run_command(command, _, _) returned _ { command is :new_sheet | :scrap }
+}
+
+// Only the first command is run with nothing seen.
+spec fn is_first_answer(seen: Status?) -> Bool {
+  (seen is none or run_command returned _)
+    and every run_command(_, earlier, _) returned answer { seen == (earlier else answer) }
+}
+
+fn run_command(command: Command, seen: Status?, deadline: MonotonicTime) -> Status {
+  claim before State.run(_, given, since) { given == command and since == seen }
+  claim if succeeds { State.run returned result }
+
+  state.change_in_time(
+    () => if Clock.monotonic() > deadline { fail listener.EndReason.idle },
+    now => now.run(command, seen),
+  )
 }
 
 fn serve_sender(edit connection: listener.Connection, request: Open) {
