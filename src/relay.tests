@@ -5,6 +5,7 @@ import server/scenarios { HostProcess, host, wait }
 
 pub data Quality {
   hold: Duration = 0s,  // How long it holds a change of sheet.
+  rate: Int? = none,  // How many of the table's bytes it passes on in a second.
 }
 
 // The relay runs until the scene returns.
@@ -29,7 +30,7 @@ pub fn start_through_relay(command: Str) -> HostProcess {
 fn carry(near: net.Conn, quality: Quality) {
   far = net.connect("server", 8090) catch _ { return }
   tasks.cancel_when(
-    () => pass_reports(far, near) catch _ {},
+    () => pass_reports(far, near, quality.rate) catch _ {},
     () => pass_requests(near, far, quality.hold) catch _ {},
   )
 }
@@ -41,6 +42,16 @@ fn pass_requests(near: net.Conn, far: net.Conn, hold: Duration) {
   }
 }
 
-fn pass_reports(far: net.Conn, near: net.Conn) {
-  while far.next() is some(bytes) { near.add(bytes) }
+fn pass_reports(far: net.Conn, near: net.Conn, rate: Int?) {
+  while far.next() is some(bytes) {
+    per_second = rate else {
+      near.add(bytes)
+      continue
+    }
+
+    for piece in bytes.chunks(per_second / 10) {
+      _ = tasks.sleep(1s * piece.size / per_second)
+      near.add(piece)
+    }
+  }
 }

@@ -1,0 +1,49 @@
+// These tests run the real sender and the real table over a slow link.
+import server/scenarios { HostProcess, checkpoint, host, wait }
+import ./recovery { from_to, numbers_cut }
+import ./relay { Quality, start_through_relay, with_relay }
+import ./shop { with_new_shop }
+
+with scenarios
+
+// Starts a job that goes back and forth, with a cut of each of those lengths in millimeters.
+fn send_cuts(lengths: [Int]) -> HostProcess {
+  var text = "move 0 0\n", x = 0
+  for length in lengths {
+    x += if x > 0 { -length } else { length }
+    text.add("cut {x} 0\n")
+  }
+
+  host("desk").write_file("job.cut", text)
+  start_through_relay("send job.cut --new-sheet --retry-for 1s")
+}
+
+// What a sender prints on one connection, up to that cut.
+fn output_until(last_cut: Int, total: Int) -> Text {
+  cuts = from_to(1, last_cut).map(number => "cut {number} of {total}\n").join("")
+  "idle; blank sheet\nstarting at segment 1 of {total}\n{cuts}"
+}
+
+fn expect_one_connection(job: HostProcess, total: Int) {
+  exit_code = job.wait_for_exit(10m)
+  expect job.stderr() == "" and exit_code == 0
+  expect job.stdout() == "{output_until(total, total)}done: {total} of {total} cut\n"
+}
+
+fn with_slow_link(scene: fn()) {
+  with_new_shop(["--buffer", "256"], () => with_relay(Quality { rate: 960 }, scene))
+}
+
+test "long cuts get finished, though a full buffer's acknowledgments take seven seconds to arrive" {
+  with_slow_link(() => {
+    since = checkpoint()
+    job = send_cuts(List.filled(300, 500))
+    wait(35s)
+    expect numbers_cut(since) == [1, 2, 3]
+    expect job.stderr() == "" and job.stdout() == output_until(3, 300)
+  })
+}
+
+test "every cut is printed, though the reports fall far behind the torch" {
+  with_slow_link(() => expect_one_connection(send_cuts(List.filled(1000, 1)), 1000))
+}
