@@ -47,3 +47,22 @@ test "long cuts get finished, though a full buffer's acknowledgments take seven 
 test "every cut is printed, though the reports fall far behind the torch" {
   with_slow_link(() => expect_one_connection(send_cuts(List.filled(1000, 1)), 1000))
 }
+
+type Shortfall = Int where 0 <= it <= 255  // It's drawn small, so buffers tend to be large.
+type Length = Int where 0 <= it <= 60
+type Lengths = List<Length> where 1 <= it.size <= 3
+
+// The job repeats those lengths, and is longer than any buffer.
+fn repeated(lengths: Lengths) -> List<Int> { List.filled_by(270, i => lengths[i % lengths.size]) }
+
+type Rate = Int where 240 <= it <= 2000
+
+test "at any buffer and any pace of link or torch, a job keeps its one connection" (
+  shortfall: Shortfall,
+  rate: Rate,
+  lengths: Lengths,
+) {
+  with_new_shop(["--buffer", "{256 - shortfall}", "--speed", "200"], () => {
+    with_relay(Quality { rate }, () => expect_one_connection(send_cuts(repeated(lengths)), 270))
+  })
+}
