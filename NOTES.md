@@ -24,6 +24,7 @@
 14. Without `--new-sheet`, `send` never changes the sheet.
 15. A change of sheet is tried once, even by `send --new-sheet`. It never takes metal for blank if a
     segment was finished in it while the command was on its way.
+16. A link that carries 960 bytes a second from the table never costs my job its connection.
 
 ## Other rules
 - A dropped connection stops the torch and discards the buffer, and needs no `resume`.

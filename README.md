@@ -110,7 +110,7 @@ the details.
 |-|-|-|
 | `open` | `job` (`id`, `segments`), `sheet` if known | Asks for the table. It answers `opened`, and then `start` or `flameout` |
 | `segment` | `epoch`, `number`, `segment` (`from` and `to`, each with `x` and `y`) | Spends one credit. One from an earlier epoch is ignored |
-| `pong` | | Answers a `ping` |
+| `pong` | | Answers a `ping`. The sender also sends one after any other report, if it has said nothing for a second, since a slow link can leave the pings far behind |
 | `command` | `command` | An operator's, on a connection with no open job. It's answered by `status` |
 
 The sender asks for `status` and waits for the answer before it gives a command. The table hangs up
@@ -234,6 +234,8 @@ They don't say that nothing panics.
 - That `state.change`, the few lines between the callers and the table's rules, keeps each change.
 - That a command takes effect within ten seconds or never, whether it stalls, trickles in, or waits
   for a frozen table or a slow disk. REVIEWS.md has an exception to this too.
+- That a job keeps its one connection and prints every `cut` line on a slow link, at any `--buffer`.
+  The links that are tried carry 240 bytes a second or more from the table.
 - That the torch stops while the sender can't print, and the job goes on once it can.
 - The torch's timing, that it stops at an interruption, and the planned faults.
 - Reading job files, that an edited path gets another id, and that a table which restarts with no

@@ -19,8 +19,9 @@ pub type Epoch = Int where 0 <= it <= max_number
 
 pub const max_buffer_size = 256
 
-// The table pings a sender this often, and the sender answers each with a pong. Either takes the
-// connection for dead once the other has been silent for `silence_limit`.
+// The table pings a sender this often, and the sender answers each with a pong. It also sends one
+// after any other report, if it has been silent for that long. Either takes the connection for dead
+// once the other has been silent for `silence_limit`.
 pub const ping_interval = 1s
 pub const silence_limit = 5s
 

@@ -1,8 +1,8 @@
 // These tests run the real sender and the real table over a slow link.
-import server/scenarios { HostProcess, checkpoint, host, wait }
+import server/scenarios { CommandResult, HostProcess, checkpoint, host, wait }
 import ./recovery { from_to, numbers_cut }
 import ./relay { Quality, start_through_relay, with_relay }
-import ./shop { with_new_shop }
+import ./shop { printed, with_new_shop }
 
 with scenarios
 
@@ -46,6 +46,22 @@ test "long cuts get finished, though a full buffer's acknowledgments take seven 
 
 test "every cut is printed, though the reports fall far behind the torch" {
   with_slow_link(() => expect_one_connection(send_cuts(List.filled(1000, 1)), 1000))
+}
+
+test "a sender that's behind with the reports, and then silent for five seconds, stops the torch" {
+  with_slow_link(() => {
+    _ = send_cuts(List.filled(300, 500))
+    wait(6s)
+    host("desk").pause(1m)
+    wait(3.5s)
+    expect status_from_bench() == printed("cutting; 0 of 300 cut, 256 in the buffer")
+    wait(1.6s)
+    expect status_from_bench().stdout.starts_with("idle; ")
+  })
+}
+
+fn status_from_bench() -> CommandResult {
+  host("bench").run_command("--table server:8090 status", program: "sender")
 }
 
 type Shortfall = Int where 0 <= it <= 255  // It's drawn small, so buffers tend to be large.

@@ -5,7 +5,7 @@ import server/scenarios { HostProcess, host, wait }
 
 pub data Quality {
   hold: Duration = 0s,  // How long it holds a change of sheet.
-  rate: Int? = none,  // How many of the table's bytes it passes on in a second.
+  rate: Int? = none,    // How many of the table's bytes it passes on in a second.
 }
 
 // The relay runs until the scene returns.

@@ -27,7 +27,7 @@ pub fn Error.may_pass(self) -> Bool {
 }
 
 // Dropping it closes the connection.
-pub unique type Link { socket: net.Conn, connection: listener.Connection }
+pub unique type Link { socket: net.Conn, connection: listener.Connection, last_sent: MonotonicTime }
 
 pub fn connect(address: settings.Peer) -> Link fails Error {
   socket = tasks.limit_waits(silence_limit, () => net.connect(address.host, address.port)) catch _ {
@@ -35,7 +35,7 @@ pub fn connect(address: settings.Peer) -> Link fails Error {
   }
 
   connection = listener.wrap_outgoing(socket.id(), silence_limit)
-  Link { socket, connection }
+  Link { socket, connection, last_sent: Clock.monotonic() }
 }
 
 pub fn Link.send(edit self, request: Request) fails Error {
@@ -44,7 +44,10 @@ pub fn Link.send(edit self, request: Request) fails Error {
   claim if succeeds { listener.Connection.send returned _ }
 
   @connection.send(request.frame()) catch _ { fail :lost }
+  @last_sent = Clock.monotonic()
 }
+
+pub fn Link.time_since_sent(self) -> Duration { Clock.monotonic() - @last_sent }
 
 // Waits for the next report. A refusal is a failure.
 pub fn Link.receive(edit self) -> Report fails Error {

@@ -1,7 +1,7 @@
 // Streams a job to the table, and tells the operator how it's going.
 import settings
 import /share/geometry { Segment }
-import /share/protocol { Delivery, Job, Open, Report, SheetId }
+import /share/protocol { Delivery, Job, Open, Report, SheetId, ping_interval }
 import ./link { Link }
 import ./path
 import ./retry { Outage, wait_to_retry }
@@ -156,6 +156,8 @@ fn hear_next(edit to_table: Link, edit stream: Stream) -> Report fails link.Erro
   claim if succeeds { Stream.hear(report: result) returned _ }
   claim before Link.send(_, request) { request is :pong }
 
+  // On a slow link, the table's pings can be many seconds behind its other reports.
+  if to_table.time_since_sent() >= ping_interval { to_table.send(:pong) }
   report = to_table.receive()
   stream.hear(report) catch _ { fail :nonsense }
   if report is :ping { to_table.send(:pong) }
