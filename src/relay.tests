@@ -6,6 +6,8 @@ import server/scenarios { HostProcess, host, wait }
 pub data Quality {
   hold: Duration = 0s,  // How long it holds a change of sheet.
   rate: Int? = none,    // How many of the table's bytes it passes on in a second.
+  lifetime: Duration = forever,  // It ends each connection after this long,
+  bad_for: Duration = forever,  // unless that began after this much of the scene.
 }
 
 // The relay runs until the scene returns.
@@ -17,7 +19,11 @@ pub fn with_relay(quality: Quality, scene: fn()) {
     },
     () => host("relay").run_function(() => {
       listener = net.listen("0.0.0.0", 7001)
-      tasks.workers(max_tasks: 8, () => listener.next_client(), near => carry(near, quality))
+      began = Clock.monotonic()
+      tasks.workers(max_tasks: 8, () => listener.next_client(), near => {
+        is_bad = Clock.monotonic() - began < quality.bad_for
+        tasks.limit_waits(if is_bad { quality.lifetime } else { forever }, () => carry(near, quality))
+      })
     }),
   )
 }
