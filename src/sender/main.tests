@@ -197,6 +197,64 @@ test "a sender keeps asking for its sheet while the table waits for `same-sheet`
   })
 }
 
+type Setback =
+  | drop
+  | drop_before_start
+  | busy
+  | flameout
+  | flameout_while_away
+  | cut
+  | unreported_cut
+
+type Setbacks = List<Setback> where it.size <= 12
+
+// Interrupts a run that has sent the segment after `last_cut`. Returns the cuts that there are now.
+fn interrupt(setback: Setback, last_cut: Int) -> Int {
+  cuts = if setback is :cut | :unreported_cut and last_cut < 2 { last_cut + 1 } else { last_cut }
+  if setback is :flameout {
+    _ = tell([flameout(cuts)])
+    return cuts
+  }
+
+  if setback is :cut and cuts > last_cut { _ = tell([ack(cuts), cut(cuts)]) }
+  if setback is :drop_before_start | :busy {
+    expect hang_up() == [open(7)]
+    _ = tell([if setback is :busy { :refused(Refused { reason: :busy }) } else { opened }])
+  }
+
+  expect hang_up() == [open(7)]
+  _ = tell(if setback is :flameout_while_away { [opened, flameout(cuts)] } else { [opened] })
+  cuts
+}
+
+test "whatever interrupts it, a sender starts at one segment three times between flameouts" (
+  setbacks: Setbacks,
+) {
+  with_sender("send steps.cut", job => {
+    _ = tell([])
+    _ = tell([status_of(7)])
+    expect tell([opened, started(0, 0), credit(0, 1)]) == [sent(0, 1)]
+    var last_cut = 0, started_at: List<Int> = [1]
+    for i, setback in setbacks + [Setback.drop, :drop, :drop] {
+      last_cut = interrupt(setback, last_cut)
+      if setback is :flameout | :flameout_while_away { started_at.clear() }
+      (epoch, number, printed) = (i + 1, last_cut + 1, job.stdout())
+      requests =
+        tell([started(epoch, last_cut), credit(epoch, 1)]).filter(request => request is not :pong)
+      if started_at.count(earlier => earlier == number) == 3 {
+        expect requests == [] and job.stdout() == printed and job.wait_for_exit(1s) == 1
+        expect job.stderr().lines().last()
+          == "sender: segment {number} was started 3 times and never finished; check the link"
+        return
+      }
+
+      expect requests == [sent(epoch, number)]
+      expect job.stdout() == "{printed}starting at segment {number} of 3\n"
+      started_at.push(number)
+    }
+  })
+}
+
 // ## With `--new-sheet`
 
 const ask_new_sheet: Request = :command(Operate { command: :new_sheet })
