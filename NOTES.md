@@ -4,6 +4,9 @@
 - Should a partly cut segment also stop a `scrap` that was on its way? The ticket lists a changed
   sheet, a job's first opening and a finished segment, so only those do. A `scrap` still works if a
   sender came back to the old job meanwhile, and left again before it finished a segment.
+- Should a flameout that the sender never hears of begin its count of starts afresh? One that comes
+  and is resumed while the link is down doesn't, because the protocol doesn't tell the sender of it.
+  So the sender may give up early, and a new `send` carries on.
 
 ## Rules that must always hold
 1. No segment of my job is skipped, even one that was acknowledged and never reached the torch.
@@ -25,10 +28,13 @@
 15. A change of sheet is tried once, even by `send --new-sheet`. It never takes metal for blank if a
     segment was finished in it while the command was on its way.
 16. A link that carries 960 bytes a second from the table never costs my job its connection.
+17. Without a flameout, one `send` never starts at the same segment more than three times.
 
 ## Other rules
 - A dropped connection stops the torch and discards the buffer, and needs no `resume`.
 - A partly cut segment is cut again from its start.
+- A start is a `starting` line. It counts even if no segment got through, or the table's restart ended
+  it. Reaching a segment by finishing the one before isn't a start.
 - `resume` ends whichever flameout it finds.
 - While the sender can't print, the torch stops, and the job goes on once it can. No line is dropped
   for that.

@@ -34,6 +34,13 @@ It exits with 2 for a bad option or job file, 101 if it did its work but couldn'
 and 1 for any other failure. The table's `--buffer` is 8 segments by default and at most 256, and
 its `--speed` is 50 mm/s. `--flameout-at` and `--drop-at` can be repeated.
 
+One `send` starts at the same segment three times at most, so that a link which keeps dropping doesn't
+burn one place without end. In place of a fourth start it exits with 1, whatever `--retry-for` is:
+
+    sender: segment 1 was started 3 times and never finished; check the link
+
+A flameout that the sender hears of begins the count afresh, and so does a new `send`.
+
 Whenever the table starts, its sheet is unknown, since someone may have swapped the metal. No option
 of the table's skips this. If no sheet was saved, the commands print `sheet unknown`, and a plain `send`
 exits with 1 at once, until you put on a blank sheet and give `new-sheet`, `scrap` or
@@ -188,6 +195,8 @@ Of the sender, in src/sender:
 - It believes a report exactly when that agrees with what it knows, so never a `cut` that jumps a
   number. It keeps the first sheet that it was told, or the one that `--new-sheet` made, and names it
   whenever it asks for the table.
+- It counts every `start` that it hears, and accepts three at one segment between flameouts. After a
+  fourth it sends nothing. That one count lasts through all its connections is only tested.
 - An acknowledgment never counts as progress. `send` prints `done`, or exits with 0 after reading a
   job, only when the table has said that its last segment was cut.
 - It sends an operator's command, or the change of sheet of `--new-sheet`, at most once, on its first

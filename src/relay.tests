@@ -4,10 +4,10 @@ import tasks
 import server/scenarios { HostProcess, host, wait }
 
 pub data Quality {
-  hold: Duration = 0s,  // How long it holds a change of sheet.
-  rate: Int? = none,    // How many of the table's bytes it passes on in a second.
+  hold: Duration = 0s,           // How long it holds a change of sheet.
+  rate: Int? = none,             // How many of the table's bytes it passes on in a second.
   lifetime: Duration = forever,  // It ends each connection after this long,
-  bad_for: Duration = forever,  // unless that began after this much of the scene.
+  bad_for: Duration = forever,   // unless that began after this much of the scene.
 }
 
 // The relay runs until the scene returns.
@@ -20,10 +20,17 @@ pub fn with_relay(quality: Quality, scene: fn()) {
     () => host("relay").run_function(() => {
       listener = net.listen("0.0.0.0", 7001)
       began = Clock.monotonic()
-      tasks.workers(max_tasks: 8, () => listener.next_client(), near => {
-        is_bad = Clock.monotonic() - began < quality.bad_for
-        tasks.limit_waits(if is_bad { quality.lifetime } else { forever }, () => carry(near, quality))
-      })
+      tasks.workers(
+        max_tasks: 8,
+        () => listener.next_client(),
+        near => {
+          is_bad = Clock.monotonic() - began < quality.bad_for
+          tasks.limit_waits(
+            if is_bad { quality.lifetime } else { forever },
+            () => carry(near, quality),
+          )
+        },
+      )
     }),
   )
 }

@@ -153,7 +153,7 @@ test "the sender's patience starts again when it gets the table back, and not wh
     get_under_way()
     for epoch in 1..=3 {
       expect hang_up() == [open(7)]
-      _ = tell([opened, started(epoch, 0)])
+      _ = tell([opened, started(epoch, epoch - 1)])
       wait(3s)
     }
 

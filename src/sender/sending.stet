@@ -5,11 +5,12 @@ import /share/protocol { Delivery, Job, Open, Report, SheetId, ping_interval }
 import ./link { Link }
 import ./path
 import ./retry { Outage, wait_to_retry }
+import ./starts { Starts }
 import ./stream { Stream }
 
-// Returns once the table has reported all of the job cut. It reconnects as often as it has to, and
-// gives up when it has gone for `patience` without getting the table back. If `sheet` is none,
-// it takes the one that it finds on the table.
+// Returns once the table has reported all of the job cut. It gives up when it has gone for
+// `patience` without getting the table back, or has started at one segment too often. If `sheet` is
+// none, it takes the one that it finds on the table.
 pub fn send_job(address: settings.Peer, segments: [Segment], sheet: SheetId?, patience: Duration)
     fails link.Error {
   // What's sent under a number is that segment of the job, and a job gives no command but `status`.
@@ -41,10 +42,15 @@ pub fn send_job(address: settings.Peer, segments: [Segment], sheet: SheetId?, pa
     }
   }
 
+  // All the connections share one count of starts, and nothing is sent once that has run out.
+  claim Starts.new.calls.size == 1
+  claim before Link.send { Starts.hear never failed _ }
+
   // The link and the stream are used only by the functions below, which keep them in step.
   claim never uses Link.send except [open_job, send_next, hear_next]
   claim never uses Stream.next_to_send except [send_next]
   claim never uses Stream.hear except [hear_next]
+  claim never uses Starts.hear except [hear_next]
   claim never uses Link.receive except [open_job, hear_next]
 
   // The job is only called done when the table has reported its last segment cut.
@@ -52,14 +58,22 @@ pub fn send_job(address: settings.Peer, segments: [Segment], sheet: SheetId?, pa
   claim if succeeds { print_done called }
 
   job = path.identify(segments)
-  var stream = Stream(job.segments), outage: Outage? = none
+  var stream = Stream(job.segments), starts = Starts(), outage: Outage? = none
   if sheet is some(named) { stream.settle_on(named) }
   loop {
     invariant has_only_asked_for(job, stream.sheet)
     invariant sheet is none or stream.sheet == sheet
+    invariant Starts.hear never failed _
 
     var was_opened = false
-    send_on_one_connection(address, job, segments, edit stream, edit was_opened) catch e {
+    send_on_one_connection(
+      address,
+      job,
+      segments,
+      edit stream,
+      edit starts,
+      edit was_opened,
+    ) catch e {
       stream.lose_connection()
       if not e.may_pass() { fail e }
       if was_opened { outage = none }
@@ -87,6 +101,7 @@ fn send_on_one_connection(
   job: Job,
   segments: [Segment],
   edit stream: Stream,
+  edit starts: Starts,
   edit was_opened: Bool,
 ) fails link.Error {
   // No credit is carried over from the last connection.
@@ -106,7 +121,7 @@ fn send_on_one_connection(
       invariant has_only_asked_for(job, stream.sheet)
     }
 
-    report = hear_next(edit to_table, edit stream)
+    report = hear_next(edit to_table, edit stream, edit starts)
     if report is :opened(_) { was_opened = true }
     if news(report, stream) is some(line) { Console.print(line) }
   }
@@ -149,17 +164,23 @@ fn send_next(edit to_table: Link, edit stream: Stream, segments: [Segment]) -> B
 }
 
 // Waits for a report, and answers it if it's a ping.
-fn hear_next(edit to_table: Link, edit stream: Stream) -> Report fails link.Error {
+fn hear_next(edit to_table: Link, edit stream: Stream, edit starts: Starts) -> Report
+    fails link.Error {
   // The stream hears each report once, and nothing else. One that it doesn't believe is a failure.
   claim Link.receive.calls.size == 1 and Stream.hear.calls.size <= 1
   claim before Stream.hear(_, heard) { last Link.receive returned report and report == heard }
   claim if succeeds { Stream.hear(report: result) returned _ }
   claim before Link.send(_, request) { request is :pong }
 
+  // So does the count of starts.
+  claim Starts.hear.calls.size <= 1
+  claim if succeeds { Starts.hear(report: result) returned _ }
+
   // On a slow link, the table's pings can be many seconds behind its other reports.
   if to_table.time_since_sent() >= ping_interval { to_table.send(:pong) }
   report = to_table.receive()
   stream.hear(report) catch _ { fail :nonsense }
+  starts.hear(report)
   if report is :ping { to_table.send(:pong) }
   report
 }
