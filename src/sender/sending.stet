@@ -47,7 +47,7 @@ pub fn send_job(address: settings.Peer, segments: [Segment], sheet: SheetId?, pa
   claim before Link.send { Starts.hear never failed _ }
 
   // The link and the stream are used only by the functions below, which keep them in step.
-  claim never uses Link.send except [open_job, send_next, hear_next]
+  claim never uses Link.send except [open_job, send_next, keep_alive, hear_next]
   claim never uses Stream.next_to_send except [send_next]
   claim never uses Stream.hear except [hear_next]
   claim never uses Starts.hear except [hear_next]
@@ -112,6 +112,7 @@ fn send_on_one_connection(
   claim if old stream.sheet is some(sheet) { stream.sheet == sheet }
   claim stream.total == segments.size and stream.last_cut >= old stream.last_cut
   claim if succeeds { stream.last_cut == stream.total }
+  claim Starts.hear never failed _ or fails :stuck(_)
 
   var to_table = open_job(address, job, edit stream)
   while not stream.is_done() {
@@ -121,6 +122,7 @@ fn send_on_one_connection(
       invariant has_only_asked_for(job, stream.sheet)
     }
 
+    keep_alive(edit to_table)
     report = hear_next(edit to_table, edit stream, edit starts)
     if report is :opened(_) { was_opened = true }
     if news(report, stream) is some(line) { Console.print(line) }
@@ -163,6 +165,13 @@ fn send_next(edit to_table: Link, edit stream: Stream, segments: [Segment]) -> B
   true
 }
 
+// On a slow link, the table's pings can be many seconds behind its other reports.
+fn keep_alive(edit to_table: Link) fails link.Error {
+  claim before Link.send(_, request) { request is :pong }
+
+  if to_table.time_since_sent() >= ping_interval { to_table.send(:pong) }
+}
+
 // Waits for a report, and answers it if it's a ping.
 fn hear_next(edit to_table: Link, edit stream: Stream, edit starts: Starts) -> Report
     fails link.Error {
@@ -176,8 +185,6 @@ fn hear_next(edit to_table: Link, edit stream: Stream, edit starts: Starts) -> R
   claim Starts.hear.calls.size <= 1
   claim if succeeds { Starts.hear(report: result) returned _ }
 
-  // On a slow link, the table's pings can be many seconds behind its other reports.
-  if to_table.time_since_sent() >= ping_interval { to_table.send(:pong) }
   report = to_table.receive()
   stream.hear(report) catch _ { fail :nonsense }
   starts.hear(report)
