@@ -1,5 +1,5 @@
-// These tests run the real sender and the real table over a slow link.
-import server/scenarios { CommandResult, HostProcess, checkpoint, host, wait }
+// These tests run the real sender and the real table over a slow link, or on a slow disk.
+import server/scenarios { CommandResult, HostProcess, checkpoint, host, set_disk_fault, wait }
 import ./recovery { from_to, numbers_cut }
 import ./relay { Quality, start_through_relay, with_relay }
 import ./shop { printed, with_new_shop }
@@ -81,4 +81,17 @@ test "at any buffer and any pace of link or torch, a job keeps its one connectio
   with_new_shop(["--buffer", "{256 - shortfall}", "--speed", "200"], () => {
     with_relay(Quality { rate }, () => expect_one_connection(send_cuts(repeated(lengths)), 270))
   })
+}
+
+// ## A slow disk
+
+fn with_slow_disk(save_time: Duration, scene: fn()) {
+  with_new_shop(["--buffer", "256", "--state", "state"], () => {
+    set_disk_fault(:slow(save_time / 2))  // A save takes two syncs.
+    with_relay(Quality {}, scene)
+  })
+}
+
+test "every cut is printed, though a full buffer's saves take seven seconds" {
+  with_slow_disk(30ms, () => expect_one_connection(send_cuts(List.filled(1000, 0)), 1000))
 }
