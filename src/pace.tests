@@ -95,3 +95,19 @@ fn with_slow_disk(save_time: Duration, scene: fn()) {
 test "every cut is printed, though a full buffer's saves take seven seconds" {
   with_slow_disk(30ms, () => expect_one_connection(send_cuts(List.filled(1000, 0)), 1000))
 }
+
+type SaveTime = Int where 30 <= it <= 500  // In milliseconds.
+
+// Most of the cuts have no length, so the torch is nearly always waiting for the disk.
+test "at any buffer and any pace of disk or link, a job keeps its one connection" (
+  save_time: SaveTime,
+  shortfall: Shortfall,
+  rate: Rate?,
+  lengths: Lengths,
+) {
+  with_new_shop(["--buffer", "{256 - shortfall}", "--state", "state"], () => {
+    set_disk_fault(:slow(500us * save_time))
+    job = lengths + List.filled(270, 0) + lengths
+    with_relay(Quality { rate }, () => expect_one_connection(send_cuts(job), job.size))
+  })
+}
