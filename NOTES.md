@@ -27,7 +27,8 @@
 14. Without `--new-sheet`, `send` never changes the sheet.
 15. A change of sheet is tried once, even by `send --new-sheet`. It never takes metal for blank if a
     segment was finished in it while the command was on its way.
-16. A link that carries 960 bytes a second from the table never costs my job its connection.
+16. A link that carries 960 bytes a second from the table, or a disk that takes 30 ms over each
+    save, never costs my job its connection.
 17. Without a flameout, one `send` never starts at the same segment more than three times.
 
 ## Other rules

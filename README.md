@@ -239,12 +239,12 @@ They don't say that nothing panics.
 - That a file which is cut short, added to or overwritten is refused. That rests on a CRC-32.
 - That `send --new-sheet` gets its job cut when its change of sheet is answered, and how soon it
   gives up when it isn't.
-- That each request is acted on and each report goes out promptly. REVIEWS.md has an exception.
+- That each request is acted on and each report goes out promptly.
 - That `state.change`, the few lines between the callers and the table's rules, keeps each change.
 - That a command takes effect within ten seconds or never, whether it stalls, trickles in, or waits
-  for a frozen table or a slow disk. REVIEWS.md has an exception to this too.
-- That a job keeps its one connection and prints every `cut` line on a slow link, at any `--buffer`.
-  The links that are tried carry 240 bytes a second or more from the table.
+  for a frozen table or a slow disk. Bug 2 in REVIEWS.md is an exception.
+- That a job keeps its one connection and prints every `cut` line on a slow link or a slow disk, at
+  any `--buffer`. The tests go down to 240 bytes a second from the table, and half a second a save.
 - That the torch stops while the sender can't print, and the job goes on once it can.
 - The torch's timing, that it stops at an interruption, and the planned faults.
 - Reading job files, that an edited path gets another id, and that a table which restarts with no

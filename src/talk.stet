@@ -147,10 +147,14 @@ fn send_reports(edit connection: listener.Connection, link: LinkId, is_ping_due:
 
   claim state.change.calls.size == 1 and listener.Connection.send.calls.size <= 1
   claim if succeeds { listener.Connection.send returned _ }
+  claim if succeeds {
+    after listener.Connection.send returned _ { listener.Connection.flush returned _ }
+  }
 
   var reports = state.change(now => now.take_outbox(link))
   if is_ping_due { reports.push(:ping) }
   connection.send(reports.flat_map(report => report.frame()))
+  connection.flush()  // Or they'd be held until there's no more input, through any number of saves.
 }
 
 fn handle_sender_request(link: LinkId, request: Request) {
