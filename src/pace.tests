@@ -96,6 +96,16 @@ test "every cut is printed, though a full buffer's saves take seven seconds" {
   with_slow_disk(30ms, () => expect_one_connection(send_cuts(List.filled(1000, 0)), 1000))
 }
 
+test "segments that a sender sent before it went silent don't keep the torch going" {
+  with_slow_disk(30ms, () => {
+    _ = send_cuts(List.filled(1000, 0))
+    wait(1s)
+    host("desk").pause(1m)
+    wait(5.2s)
+    expect status_from_bench().stdout.starts_with("idle; ")
+  })
+}
+
 type SaveTime = Int where 30 <= it <= 500  // In milliseconds.
 
 // Most of the cuts have no length, so the torch is nearly always waiting for the disk.
