@@ -1,5 +1,7 @@
 // These tests run the real sender and the real table over a slow link, or on a slow disk.
-import server/scenarios { CommandResult, HostProcess, checkpoint, host, set_disk_fault, wait }
+import server/scenarios {
+  CommandResult, HostProcess, becomes_true, checkpoint, host, set_disk_fault, wait,
+}
 import ./recovery { from_to, numbers_cut }
 import ./relay { Quality, start_through_relay, with_relay }
 import ./shop { printed, with_new_shop }
@@ -119,5 +121,23 @@ test "at any buffer and any pace of disk or link, a job keeps its one connection
     set_disk_fault(:slow(500us * save_time))
     job = lengths + List.filled(270, 0) + lengths
     with_relay(Quality { rate }, () => expect_one_connection(send_cuts(job), job.size))
+  })
+}
+
+type Tenths = Int where 0 <= it <= 80
+
+// What's already on its way may take a few turns to be read, and so may the hang-up.
+test "whenever a sender goes silent, the torch stops within five seconds and a few saves" (
+  save_time: SaveTime,
+  tenths: Tenths,
+  lengths: Lengths,
+) {
+  with_slow_disk(1ms * save_time, () => {
+    job = send_cuts(lengths + List.filled(500, 0) + [5000])
+    expect becomes_true(5s, () => job.stdout().contains("starting"))
+    wait(100ms * tenths)
+    host("desk").pause(1m)
+    wait(5s + 10ms * save_time)
+    expect status_from_bench().stdout.starts_with("idle; ")
   })
 }
