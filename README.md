@@ -171,7 +171,7 @@ Of its connections and its torch, in src/talk.stet, src/torch.stet and src/main.
   sheet blank unasked. But a `resume` that was delayed ends whichever flameout it finds.
 - If the table has answered on a connection, that connection's first change of sheet works only while
   the sheet, its job and its last cut are as that first answer showed. The other refusals come first.
-- A sender's connection acts only for itself, and delivers only the segment that it has just read.
+- A sender's connection acts only for itself, and delivers only segments that it has just read.
   It writes out all the reports that it takes, or else it ends. Ending lets go of the table.
 - Only the torch counts a cut, and only after its wait for that segment has come to its end. The
   wait itself, and how long it is, are only tested.
@@ -245,6 +245,7 @@ They don't say that nothing panics.
   for a frozen table or a slow disk. Bug 2 in REVIEWS.md is an exception.
 - That a job keeps its one connection and prints every `cut` line on a slow link or a slow disk, at
   any `--buffer`. The tests go down to 240 bytes a second from the table, and half a second a save.
+- That five seconds of a sender's silence stop the torch. With `--state`, it can take a few saves more.
 - That the torch stops while the sender can't print, and the job goes on once it can.
 - The torch's timing, that it stops at an interruption, and the planned faults.
 - Reading job files, that an edited path gets another id, and that a table which restarts with no

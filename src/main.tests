@@ -134,6 +134,16 @@ test "a sender that exceeds its credits is refused, and the torch stops" {
   })
 }
 
+test "a bad request is refused after the segments that came with it, and before any that follow" {
+  (bad, reason): (List<u8>, Refusal) =
+    each((frames.wrap("junk"), :malformed), (command(:status).frame(), :unexpected))
+  with_table(() => {
+    _ = open("sender")
+    (first, second) = (Request.segment(delivery(0, 1)), Request.segment(delivery(0, 2)))
+    expect send_bytes("sender", first.frame() + bad + second.frame()) == [ack(1), refused(reason)]
+  })
+}
+
 test "a segment needs an open job, and a connection opens only one" {
   with_table(() => {
     expect deliver("stranger", 0, [1]) == [refused(:unexpected)]

@@ -95,14 +95,15 @@ fn run_command(command: Command, seen: Status?, deadline: MonotonicTime) -> Stat
 }
 
 fn serve_sender(edit connection: listener.Connection, request: Open) {
-  // A connection acts only under its own link, and delivers only the segment that it has just read.
-  claim before State.receive(_, link, delivery) {
+  // A connection acts only under its own link, and only on the requests that it has just read.
+  claim before handle_sender_requests(link, requests) {
     last State.open returned own
       and own == link
-      and last take_request returned some(:segment(sent))
-      and sent == delivery
+      and last take_requests returned taken
+      and taken == requests
   }
 
+  claim never uses State.receive except [handle_sender_requests]
   claim before State.take_outbox(_, link) { last State.open returned own and own == link }
 
   // When the connection ends, its link is closed, which stops the torch.
@@ -115,16 +116,19 @@ fn serve_sender(edit connection: listener.Connection, request: Open) {
 
   link = Link { id: state.change(now => now.open(request)) }
   var last_heard = Clock.monotonic(), last_ping = Clock.monotonic()
+  var refusal: Refusal? = none
   loop {
     is_ping_due = Clock.monotonic() >= last_ping + ping_interval
     if is_ping_due { last_ping = Clock.monotonic() }
     send_reports(edit connection, link.id, is_ping_due)
+    if refusal is some(reason) { fail reason }
     connection.mark_idle()
     if listener.is_draining() { fail listener.EndReason.draining }
 
-    if take_request(edit connection) is some(next) {
+    requests = take_requests(edit connection)
+    if not requests.is_empty() {
       last_heard = Clock.monotonic()
-      handle_sender_request(link.id, next)
+      refusal = handle_sender_requests(link.id, requests)
     } else if Clock.monotonic() >= last_heard + silence_limit {
       fail listener.EndReason.idle
     } else {
@@ -157,16 +161,27 @@ fn send_reports(edit connection: listener.Connection, link: LinkId, is_ping_due:
   connection.flush()  // Or they'd be held until there's no more input, through any number of saves.
 }
 
-fn handle_sender_request(link: LinkId, request: Request) {
-  claim if succeeds and request is :segment(delivery) {
-    State.receive(delivery: delivery) returned _
+// Stops at a request that's refused, and returns why. They share one change, because each change
+// may wait for a save. One at a time, they'd fall far behind, and hide a sender's silence.
+fn handle_sender_requests(link: LinkId, requests: [Request]) -> Refusal? {
+  claim before State.receive(_, own, delivery) { own == link and requests.has(:segment(delivery)) }
+  claim if succeeds and result is none {
+    every request in requests {
+      if request is :segment(delivery) { State.receive(delivery: delivery) returned _ }
+    }
   }
 
-  match request {
-    :segment(delivery) => state.change(now => now.receive(link, delivery))
-    :pong => {}
-    :open(_) | :command(_) => fail Refusal.unexpected
-  }
+  state.change(now => {
+    for request in requests {
+      match request {
+        :segment(delivery) => now.receive(link, delivery) catch Refusal(why) { return some(why) }
+        :pong => {}
+        :open(_) | :command(_) => return some(Refusal.unexpected)
+      }
+    }
+
+    none
+  })
 }
 
 fn read_request(edit connection: listener.Connection) -> Request {
@@ -177,6 +192,28 @@ fn read_request(edit connection: listener.Connection) -> Request {
   loop {
     if take_request(edit connection) is some(request) { return request }
     connection.fill_buffer()
+  }
+}
+
+// Consumes all the requests that have arrived. A malformed one is left until it's the first.
+fn take_requests(edit connection: listener.Connection) -> List<Request> {
+  // None is made up or passed over.
+  claim if succeeds {
+    every request in result { take_request returned some(request) }
+  }
+
+  claim if succeeds {
+    every take_request returned taken { taken is not some(one) or result.has(one) }
+  }
+
+  var requests = List<Request>()
+  loop {
+    next = take_request(edit connection) catch e {
+      if requests.is_empty() { fail e }
+      none
+    }
+
+    requests.push(next else return requests)
   }
 }
 
