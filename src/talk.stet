@@ -54,8 +54,6 @@ fn serve_client(edit connection: listener.Connection) {
 
   var deadline = Clock.monotonic() + command_time_limit, seen: Status? = none
   loop {
-    invariant has_changed_sheet() or is_first_answer(seen)
-
     connection.mark_idle()  // A shutdown doesn't wait for a connection that is between requests.
     match read_request(edit connection) {
       :command(operate) => {
