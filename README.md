@@ -22,7 +22,7 @@ resume from a third.
 | Sender command | What it does |
 |-|-|
 | `send FILE` | Cuts the job, or what's left of it, so it's safe to run again. If the table is away, busy or waiting for `same-sheet`, it keeps trying for `--retry-for` (a minute) |
-| `send FILE --new-sheet` | Reads the job, does what `new-sheet` does, and cuts the job from segment 1. It tries the change of sheet once, and cuts nothing and exits with 1 if that fails or gets no answer. So it does if the sheet has an unfinished job, even this one or one that's being cut. `--retry-for` applies only after the change |
+| `send FILE --new-sheet` | Reads the job, does what `new-sheet` does, and cuts the job from segment 1. The change of sheet is tried once. If it fails or gets no answer, or the sheet has an unfinished job, even this one or one that's being cut, the sender cuts nothing and exits with 1. `--retry-for` applies only after the change |
 | `status` | Shows what the table is doing |
 | `resume` | Carries on after a flameout |
 | `flameout` | Puts the arc out now |
@@ -245,6 +245,7 @@ They don't say that nothing panics.
   for a frozen table or a slow disk. Bug 2 in REVIEWS.md is an exception.
 - That a job keeps its one connection and prints every `cut` line on a slow link or a slow disk, at
   any `--buffer`. The tests go down to 240 bytes a second from the table, and half a second a save.
+  slow/pace.py runs the real builds at 960 bytes a second, and at 30 ms a save.
 - That five seconds of a sender's silence stop the torch. With `--state`, it can take a few saves more.
 - That the torch stops while the sender can't print, and the job goes on once it can.
 - The torch's timing, that it stops at an interruption, and the planned faults.
