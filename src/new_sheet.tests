@@ -411,8 +411,14 @@ test "whatever fails, `--new-sheet` changes the sheet once and the job is cut on
       expect cuts_since(since) == []
     }
 
-    if got_no_answer or job.exit_code() is some(137 | 143) {
-      // After that, or a SIGKILL or SIGTERM of the sender, the operator gives what's left to do.
+    is_stuck = job.stderr().ends_with("was started 3 times and never finished; check the link\n")
+    if is_stuck {
+      expect job.exit_code() == 1 and cuts_since(since) == []
+      expect job.stdout() == "idle; blank sheet\n" + "starting at segment 1 of 1\n".repeat(3)
+    }
+
+    if got_no_answer or is_stuck or job.exit_code() is some(137 | 143) {
+      // After those, or a SIGKILL or SIGTERM of the sender, the operator gives what's left to do.
       option = if status_on_the_wire() == before { " --new-sheet" } else { "" }
       expect run("send line.cut{option}").exit_code == 0
     } else {
