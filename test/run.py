@@ -130,6 +130,16 @@ def relay(client, byte_limit):
                     operate("resume")
 
 
+def expect_three_starts(job, lines):
+    """A sender may give up only if three connections in a row were too short for one segment."""
+    stuck = re.fullmatch(
+        r"sender: segment (\d+) was started 3 times and never finished; check the link", lines[-1]
+    )
+    assert job.returncode == 1 and stuck, lines[-3:]
+    news = [line for line in lines if line.startswith(("starting", "cut", "flameout"))]
+    assert news[-3:] == [f"starting at segment {stuck[1]} of 1000"] * 3, news[-3:]
+
+
 def test_rough_job():
     expected = write_job(1000)
     flameouts = [1, 2, 2, 500, 501, 1000]
@@ -138,13 +148,16 @@ def test_rough_job():
     chance = random.Random(1)
     with table("--speed", "20000", *faults), socket.create_server(("127.0.0.1", PORT + 1)) as proxy:
         proxy.settimeout(0.1)
-        with running(sender(PORT + 1, "send", "job.cut"), "sender.log") as job:
-            deadline = time.monotonic() + TIME_LIMIT
-            while job.poll() is None:
-                assert time.monotonic() < deadline, "the job didn't finish"
-                with contextlib.suppress(socket.timeout, ConnectionError):
-                    relay(proxy.accept()[0], chance.randrange(1, 10_000))
-            assert job.returncode == 0, lines_of("sender.log")[-3:]
+        deadline = time.monotonic() + TIME_LIMIT
+        while True:
+            with running(sender(PORT + 1, "send", "job.cut"), "sender.log") as job:
+                while job.poll() is None:
+                    assert time.monotonic() < deadline, "the job didn't finish"
+                    with contextlib.suppress(socket.timeout, ConnectionError):
+                        relay(proxy.accept()[0], chance.randrange(1, 10_000))
+            if job.returncode == 0:
+                break
+            expect_three_starts(job, lines_of("sender.log"))  # The operator then sends it again.
     assert cuts() == expected, "a segment was skipped or repeated"
     seen = [line for line in lines_of("table.log") if line.startswith("flameout")]
     assert seen == [f"flameout during {n}" for n in flameouts], seen
