@@ -1,14 +1,13 @@
 // These tests run the real table on a simulated network and clock, and play its clients.
 import tasks
-import server/scenarios {
-  checkpoint, close, kill, main_host, power_loss, send_sigterm, set_disk_fault, start, wait,
-}
+import server/scenarios { checkpoint, close, main_host, send_sigterm, set_disk_fault, wait }
 import server/scenarios { write_bytes, write_bytes_until }
 import /share/frames
 import /share/geometry { Point, Segment }
 import /share/protocol { Command, Count, Delivery, Epoch, Open, Operate, Refusal, Refused }
-import /share/protocol { Report, Request, Status }
+import /share/protocol { Report, Request }
 import /share/samples { ack, credit, cut, delivery, flameout, job_of, started }
+import ./scene { restart, status_on_the_wire }
 
 with scenarios
 
@@ -266,13 +265,6 @@ fn stays_connected(bytes: [u8], time: Duration) -> Bool {
   not write_bytes_until("client", bytes, time, _ => false).is_closed()
 }
 
-fn table_status() -> Status {
-  [:status(status)] =
-    send_bytes("observer", command(:status).frame()) else panic("the table sent no status")
-  close("observer")
-  status
-}
-
 test "the table hangs up on a `resume` that trickles in" {
   with_table(() => {
     prepare_to_resume()
@@ -285,7 +277,7 @@ test "the table hangs up on a `resume` that trickles in" {
     }
 
     wait(30s - 1ms * (checkpoint().at - since.at))
-    expect table_status().is_flamed_out
+    expect status_on_the_wire().is_flamed_out
   })
 }
 
@@ -310,7 +302,7 @@ fn check_resume_after(pauses: Pauses) {
     if elapsed_ms < 4800 { expect was_answered }
 
     wait(30s)
-    expect table_status().is_flamed_out == not was_answered
+    expect status_on_the_wire().is_flamed_out == not was_answered
   })
 }
 
@@ -340,7 +332,7 @@ test "whatever time the listener doesn't count, a command has ten seconds" (
   order = each(Command.flameout, :resume, :new_sheet, :scrap)
   with_table(() => {
     if order is :resume { _ = operate(:flameout) }
-    before = table_status()
+    before = status_on_the_wire()
     main_host().set_clock_speed(1000)
 
     // A connection's age doesn't count against it.
@@ -353,7 +345,7 @@ test "whatever time the listener doesn't count, a command has ten seconds" (
     _ = send_bytes("client", frame[..split])
     wait(100ms * delay)
     _ = send_bytes("client", frame[split..])
-    was_run = table_status() != before
+    was_run = status_on_the_wire() != before
     expect was_run == (delay < 8)
   })
 }
@@ -428,9 +420,9 @@ test "a change of sheet works only if nobody has used the table since its client
     }
 
     if asks > 1 { _ = send_bytes("client", command(:status).frame()) }
-    before = table_status()
+    before = status_on_the_wire()
     answer = send_bytes("client", command(order).frame())
-    after = table_status()
+    after = status_on_the_wire()
     is_unfinished = order is :new_sheet and others.has_job and others.cuts < 2
     if others.has_sender or is_unfinished or was_used {
       why: Refusal = if others.has_sender {
@@ -512,8 +504,7 @@ test "a restart ends the epoch, and the saved sheet takes no job until it's conf
   with_table(["--state", "state"], () => {
     [:opened(opened), :start(first), _] =
       send_bytes("first", open_frame(3)) else panic("the job wasn't opened")
-    kill()
-    start([])
+    restart(:killed)
     since = checkpoint()
 
     reply = write_bytes("observer", command(:status).frame(), 100ms).bytes()
@@ -555,22 +546,20 @@ test "however slow the disk, a command takes effect within ten seconds or never"
     set_disk_fault(:ok)
 
     is_in_time = 2 * seconds * (if is_second_in_line { 2 } else { 1 }) < 10
-    expect table_status().is_flamed_out == not is_in_time
-    power_loss()
-    start([])
-    expect table_status().is_flamed_out == not is_in_time
+    expect status_on_the_wire().is_flamed_out == not is_in_time
+    restart(:power_cut)
+    expect status_on_the_wire().is_flamed_out == not is_in_time
   })
 }
 
 test "a `same_sheet` that waits too long for its turn is never run" {
   with_table(["--state", "state"], () => {
-    kill()
-    start([])
+    restart(:killed)
     expect send_bytes("client", command(:status).frame()) is [:status(_)]
     set_disk_fault(:slow(6s))
     _ = send_bytes("other", command(:flameout).frame())
     _ = send_bytes("client", command(:same_sheet).frame())
     wait(2m)
-    expect table_status().has_saved_sheet
+    expect status_on_the_wire().has_saved_sheet
   })
 }

@@ -1,15 +1,13 @@
 // These tests run `send --new-sheet` with the real table.
 import tasks
-import server/scenarios {
-  CommandResult, HostProcess, checkpoint, heal_network, host, kill, main_host, partition,
-  power_loss, start,
+import server/scenarios { HostProcess, checkpoint, heal_network, host, kill, listen_at, main_host }
+import server/scenarios { partition, wait, write_bytes }
+import /share/protocol { Open, Operate, Request }
+import ./relay { Quality, with_relay }
+import ./scene { cuts_since, each_cut_once, failed, fast, from_to, line_job, numbers_cut, printed }
+import ./scene {
+  restart, run, saving, start_sender, start_table, status_on_the_wire, with_new_shop,
 }
-import server/scenarios { close, listen_at, wait, write_bytes }
-import /share/frames
-import /share/protocol { Open, Operate, Report, Request, Status }
-import ./recovery { from_to, numbers_cut, send_in_background }
-import ./relay { Quality, start_through_relay, with_relay }
-import ./shop { bracket, cuts_since, each_cut_once, failed, printed, run, with_new_shop }
 
 with scenarios
 
@@ -18,16 +16,6 @@ const unfinished = "the job on this sheet isn't finished"
 const line_job_output =
   "idle; blank sheet\nstarting at segment 1 of 1\ncut 1 of 1\ndone: 1 of 1 cut"
 
-// The table has just started.
-fn with_jobs(options: [Str] = [], scene: fn()) {
-  settings: List<Str> = ["--speed", "2000"]
-  with_new_shop(settings + options, () => {
-    host("desk").write_file("bracket.cut", bracket)
-    host("desk").write_file("line.cut", "move 0 0\ncut 30 40\n")
-    scene()
-  })
-}
-
 fn cut_bracket() {
   cuts = from_to(1, 15).map(number => "cut {number} of 15\n").join("")
   expect run("send bracket.cut --new-sheet")
@@ -35,16 +23,8 @@ fn cut_bracket() {
   wait(1s)  // The table sees that connection close a moment after the sender exits.
 }
 
-fn status_on_the_wire() -> Status {
-  answer =
-    write_bytes("probe", Request.command(Operate { command: :status }).frame(), 200ms).bytes()
-  close("probe")
-  some(:status(status)) = Report.parse(answer[frames.header_size..]) else panic("no status")
-  status
-}
-
 test "`send --new-sheet` cuts a job on a sheet that's unknown or already blank" {
-  with_jobs(() => {
+  with_new_shop(fast, () => {
     if each(false, true) { _ = run("new-sheet") }
     since = checkpoint()
     cut_bracket()
@@ -55,7 +35,7 @@ test "`send --new-sheet` cuts a job on a sheet that's unknown or already blank" 
 }
 
 test "only `send` takes `--new-sheet`, and the help shows it" {
-  with_jobs(() => {
+  with_new_shop(fast, () => {
     for command in protocol.Command.all {
       expect run("{command.name.replace("_", "-")} --new-sheet").exit_code == 2
     }
@@ -67,7 +47,7 @@ test "only `send` takes `--new-sheet`, and the help shows it" {
 }
 
 test "a finished sheet is changed with `--new-sheet`, and not without it" {
-  with_jobs(() => {
+  with_new_shop(fast, () => {
     cut_bracket()
     sheet = status_on_the_wire().sheet
     since = checkpoint()
@@ -79,7 +59,7 @@ test "a finished sheet is changed with `--new-sheet`, and not without it" {
 }
 
 test "a job file that's missing or has a mistake leaves the sheet on the table" {
-  with_jobs(() => {
+  with_new_shop(fast, () => {
     cut_bracket()
     host("desk").write_file("bad.cut", "cut 1 1\n")
     expect run("send {each("bad.cut", "missing.cut")} --new-sheet").exit_code == 2
@@ -96,8 +76,8 @@ fn expect_unfinished_at_once() {
 }
 
 test "`--new-sheet` doesn't give up an unfinished job, even its own" {
-  with_jobs(["--flameout-at", "6"], () => {
-    job = send_in_background("bracket.cut --new-sheet")
+  with_new_shop(fast + ["--flameout-at", "6"], () => {
+    job = start_sender("send bracket.cut --new-sheet")
     wait(1s)
     job.signal(:kill)
     wait(1s)
@@ -111,9 +91,9 @@ test "`--new-sheet` doesn't give up an unfinished job, even its own" {
 }
 
 test "the sheet is changed once, and not again after a flameout or a dropped connection" {
-  with_jobs(["--flameout-at", "6", "--drop-at", each("11", "15")], () => {
+  with_new_shop(fast + ["--flameout-at", "6", "--drop-at", each("11", "15")], () => {
     since = checkpoint()
-    job = send_in_background("bracket.cut --new-sheet")
+    job = start_sender("send bracket.cut --new-sheet")
     wait(1s)
     _ = run("resume")
     expect job.wait_for_exit(10s) == 0 and job.stdout().ends_with("\ndone: 15 of 15 cut\n")
@@ -123,10 +103,10 @@ test "the sheet is changed once, and not again after a flameout or a dropped con
 }
 
 test "`--new-sheet` doesn't end a flameout" {
-  with_jobs(() => {
+  with_new_shop(fast, () => {
     _ = run("flameout")
     since = checkpoint()
-    job = send_in_background("line.cut --new-sheet")
+    job = start_sender("send line.cut --new-sheet")
     wait(3s)
     expect job.stdout().lines()
       == ["flamed out; blank sheet", "flameout with 0 of 1 cut; waiting for `resume`"]
@@ -136,29 +116,24 @@ test "`--new-sheet` doesn't end a flameout" {
   })
 }
 
-fn restart() {
-  power_loss()
-  start([])
-}
-
 test "`--new-sheet` changes a saved sheet that's finished, with no `same-sheet`" {
-  with_jobs(["--state", "state"], () => {
+  with_new_shop(fast + saving, () => {
     cut_bracket()
-    restart()
+    restart(:power_cut)
     expect run("status") == printed("idle; sheet unknown; saved: 15 of 15 cut")
     expect run("send line.cut --new-sheet") == printed(line_job_output)
-    restart()
+    restart(:power_cut)
     expect run("status") == printed("idle; sheet unknown; saved: 1 of 1 cut")
   })
 }
 
 test "after a restart in mid-job, `--new-sheet` keeps the saved sheet and waits for `same-sheet`" {
-  with_jobs(["--state", "state"], () => {
+  with_new_shop(fast + saving, () => {
     _ = run("flameout")
     since = checkpoint()
-    job = send_in_background("bracket.cut --new-sheet")
+    job = start_sender("send bracket.cut --new-sheet")
     wait(1s)
-    restart()
+    restart(:power_cut)
     expect_unfinished_at_once()
     expect run("resume") == printed("idle; sheet unknown; saved: 0 of 15 cut")
     wait(3s)
@@ -170,10 +145,10 @@ test "after a restart in mid-job, `--new-sheet` keeps the saved sheet and waits 
 }
 
 test "after a restart in mid-job with nothing saved, `--new-sheet` doesn't begin again" {
-  with_jobs(["--flameout-at", "6"], () => {
-    job = send_in_background("bracket.cut --new-sheet")
+  with_new_shop(fast + ["--flameout-at", "6"], () => {
+    job = start_sender("send bracket.cut --new-sheet")
     wait(1s)
-    restart()
+    restart(:power_cut)
     expect job.wait_for_exit(10s) == 1
     expect run("status") == printed("idle; sheet unknown")
   })
@@ -187,13 +162,13 @@ const busy = "a sender is using the table"
 const lost = "lost the connection to the table"
 
 test "`send --new-sheet` doesn't wait for a table that's off or frozen" {
-  with_jobs(() => {
+  with_new_shop(fast, () => {
     kill()
     off = checkpoint()
     expect run("send line.cut --new-sheet --retry-for 1m") == failed("can't reach the table")
     expect checkpoint().at - off.at < 1000
 
-    start([])
+    start_table()
     frozen = checkpoint()
     main_host().pause(10s)
     expect run("send line.cut --new-sheet --retry-for 1m") == failed(lost)
@@ -204,12 +179,11 @@ test "`send --new-sheet` doesn't wait for a table that's off or frozen" {
 }
 
 test "a `send --new-sheet` whose link was down doesn't cut in the next job's metal" {
-  with_jobs(() => {
+  with_new_shop(fast, () => {
     since = checkpoint()
-    host("bench").write_file("line.cut", "move 0 0\ncut 30 40\n")
+    host("bench").write_file("line.cut", line_job)
     partition([host("bench")])
-    job = host("bench")
-      .start_command("--table server:8090 send line.cut --new-sheet", program: "sender")
+    job = start_sender("send line.cut --new-sheet", on: "bench")
     wait(15s)
     cut_bracket()
     heal_network()
@@ -219,8 +193,8 @@ test "a `send --new-sheet` whose link was down doesn't cut in the next job's met
 }
 
 test "once the sheet has been changed, the sender waits for the table, for `--retry-for`" {
-  with_jobs(["--flameout-at", "6"], () => {
-    job = send_in_background("bracket.cut --new-sheet --retry-for 10s")
+  with_new_shop(fast + ["--flameout-at", "6"], () => {
+    job = start_sender("send bracket.cut --new-sheet --retry-for 10s")
     wait(1s)
     kill()
     since = checkpoint()
@@ -230,13 +204,13 @@ test "once the sheet has been changed, the sender waits for the table, for `--re
 }
 
 test "once the sheet has been changed, the same sender carries on after a restart" {
-  with_jobs(["--state", "state", "--flameout-at", "6"], () => {
+  with_new_shop(fast + saving + ["--flameout-at", "6"], () => {
     since = checkpoint()
-    job = send_in_background("bracket.cut --new-sheet")
+    job = start_sender("send bracket.cut --new-sheet")
     wait(1s)
     kill()
     wait(2s)
-    start(["--listen", "0.0.0.0:8090", "--speed", "2000", "--state", "state"])
+    start_table(fast + saving)
     expect run("same-sheet").exit_code == 0 and run("resume").exit_code == 0
     expect job.wait_for_exit(10s) == 0 and job.stdout().ends_with("\ndone: 15 of 15 cut\n")
     expect numbers_cut(since) == from_to(1, 15)
@@ -244,9 +218,9 @@ test "once the sheet has been changed, the same sender carries on after a restar
 }
 
 test "`send --new-sheet` doesn't wait for a job that's being cut, or disturb it" {
-  with_jobs(["--flameout-at", "6"], () => {
+  with_new_shop(fast + ["--flameout-at", "6"], () => {
     since = checkpoint()
-    job = send_in_background("bracket.cut --new-sheet")
+    job = start_sender("send bracket.cut --new-sheet")
     wait(1s)
     expect_unfinished_at_once()
     _ = run("resume")
@@ -256,7 +230,7 @@ test "`send --new-sheet` doesn't wait for a job that's being cut, or disturb it"
 }
 
 test "`send --new-sheet` doesn't wait for the sender of a finished job to let go" {
-  with_jobs(() => {
+  with_new_shop(fast, () => {
     cut_bracket()
     open = Request.open(Open { job: status_on_the_wire().job else panic("no job") })
     _ = write_bytes("silent sender", open.frame(), 200ms)
@@ -268,7 +242,7 @@ test "`send --new-sheet` doesn't wait for the sender of a finished job to let go
 // Starts a sender whose connections go through the scene.
 fn send_through_tunnel(arguments: Str) -> HostProcess {
   listen_at("near end", 7001)
-  host("desk").start_command("--table server:7001 send {arguments}", program: "sender")
+  start_sender("send {arguments}", via: "server:7001")
 }
 
 // Passes on the sender's `status` and its answer, and returns the command that follows.
@@ -280,7 +254,7 @@ fn hold_command() -> List<u8> {
 }
 
 test "a job isn't cut if another has had a new sheet while its command was on the way" {
-  with_jobs(() => {
+  with_new_shop(fast, () => {
     since = checkpoint()
     job = send_through_tunnel("line.cut --new-sheet")
     held = hold_command()
@@ -295,11 +269,11 @@ test "a job isn't cut if another has had a new sheet while its command was on th
 
 fn start_held_change() -> HostProcess {
   expect run("new-sheet") == printed("idle; blank sheet")
-  start_through_relay(each("send line.cut --new-sheet", "new-sheet", "scrap"))
+  start_sender(each("send line.cut --new-sheet", "new-sheet", "scrap"), via: relay.address)
 }
 
 test "a change of sheet that's held up while a job is cut leaves that job finished" {
-  with_jobs(() => with_relay(Quality { hold: 2s }, () => {
+  with_new_shop(fast, () => with_relay(Quality { hold: 2s }, () => {
     since = checkpoint()
     held = start_held_change()
     wait(100ms)
@@ -312,7 +286,7 @@ test "a change of sheet that's held up while a job is cut leaves that job finish
 }
 
 test "a change of sheet that's held up works if nothing is done meanwhile" {
-  with_jobs(() => with_relay(Quality { hold: 2s }, () => {
+  with_new_shop(fast, () => with_relay(Quality { hold: 2s }, () => {
     held = start_held_change()
     expect held.wait_for_exit(1.9s) is none
     expect held.wait_for_exit(1s) == 0 and held.stdout().starts_with("idle; blank sheet\n")
@@ -322,7 +296,7 @@ test "a change of sheet that's held up works if nothing is done meanwhile" {
 // ## A command that gets no answer
 
 test "a sender whose change of sheet gets no answer cuts nothing, and doesn't come back" {
-  with_jobs(() => {
+  with_new_shop(fast, () => {
     sheet = status_on_the_wire().sheet
     since = checkpoint()
     job = send_through_tunnel("bracket.cut --new-sheet --retry-for 1m")
@@ -338,7 +312,7 @@ test "a sender whose change of sheet gets no answer cuts nothing, and doesn't co
 }
 
 test "a sender whose change of sheet is lost or late doesn't give it again" {
-  with_jobs(() => {
+  with_new_shop(fast, () => {
     cut_bracket()
     before = status_on_the_wire()
     since = checkpoint()
@@ -359,11 +333,11 @@ test "a sender whose change of sheet is lost or late doesn't give it again" {
 }
 
 test "a change of sheet that was saved just before a power cut still needs `same-sheet`" {
-  with_jobs(["--state", "state"], () => {
+  with_new_shop(fast + saving, () => {
     since = checkpoint()
     job = send_through_tunnel("line.cut --new-sheet")
     _ = write_bytes("far end", hold_command(), 200ms)
-    restart()
+    restart(:power_cut)
     expect job.wait_for_exit(10s) == 1 and cuts_since(since) == []
     expect run("status") == printed("idle; sheet unknown; saved: blank sheet")
     expect run("same-sheet") == printed("idle; blank sheet")
@@ -387,12 +361,12 @@ test "of several senders that start at once with `--new-sheet`, just one cuts" {
 }
 
 test "whatever fails, `--new-sheet` changes the sheet once and the job is cut once" {
-  with_jobs(["--state", "state"], () => {
+  with_new_shop(fast + saving, () => {
     cut_bracket()
     before = status_on_the_wire()
     since = checkpoint()
     job = simulate(() => {
-      sending = send_in_background("line.cut --new-sheet --retry-for 1h")
+      sending = start_sender("send line.cut --new-sheet --retry-for 1h")
       wait(1s)
       sending
     })

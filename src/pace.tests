@@ -1,10 +1,7 @@
 // These tests run the real sender and the real table over a slow link, or on a slow disk.
-import server/scenarios {
-  CommandResult, HostProcess, becomes_true, checkpoint, host, set_disk_fault, wait,
-}
-import ./recovery { from_to, numbers_cut }
-import ./relay { Quality, start_through_relay, with_relay }
-import ./shop { printed, with_new_shop }
+import server/scenarios { HostProcess, becomes_true, checkpoint, host, set_disk_fault, wait }
+import ./relay { Quality, with_relay }
+import ./scene { from_to, numbers_cut, printed, run, saving, start_sender, with_new_shop }
 
 with scenarios
 
@@ -17,7 +14,7 @@ fn send_cuts(lengths: [Int]) -> HostProcess {
   }
 
   host("desk").write_file("job.cut", text)
-  start_through_relay("send job.cut --new-sheet --retry-for 1s")
+  start_sender("send job.cut --new-sheet --retry-for 1s", via: relay.address)
 }
 
 // What a sender prints on one connection, up to that cut.
@@ -56,14 +53,10 @@ test "a sender that's behind with the reports, and then silent for five seconds,
     wait(6s)
     host("desk").pause(1m)
     wait(3.5s)
-    expect status_from_bench() == printed("cutting; 0 of 300 cut, 256 in the buffer")
+    expect run("status", on: "bench") == printed("cutting; 0 of 300 cut, 256 in the buffer")
     wait(1.6s)
-    expect status_from_bench().stdout.starts_with("idle; ")
+    expect run("status", on: "bench").stdout.starts_with("idle; ")
   })
-}
-
-fn status_from_bench() -> CommandResult {
-  host("bench").run_command("--table server:8090 status", program: "sender")
 }
 
 type Shortfall = Int where 0 <= it <= 255  // It's drawn small, so buffers tend to be large.
@@ -88,7 +81,7 @@ test "at any buffer and any pace of link or torch, a job keeps its one connectio
 // ## A slow disk
 
 fn with_slow_disk(save_time: Duration, scene: fn()) {
-  with_new_shop(["--buffer", "256", "--state", "state"], () => {
+  with_new_shop(saving + ["--buffer", "256"], () => {
     set_disk_fault(:slow(save_time / 2))  // A save takes two syncs.
     with_relay(Quality {}, scene)
   })
@@ -104,7 +97,7 @@ test "segments that a sender sent before it went silent don't keep the torch goi
     wait(1s)
     host("desk").pause(1m)
     wait(5.2s)
-    expect status_from_bench().stdout.starts_with("idle; ")
+    expect run("status", on: "bench").stdout.starts_with("idle; ")
   })
 }
 
@@ -117,7 +110,7 @@ test "at any buffer and any pace of disk or link, a job keeps its one connection
   rate: Rate?,
   lengths: Lengths,
 ) {
-  with_new_shop(["--buffer", "{256 - shortfall}", "--state", "state"], () => {
+  with_new_shop(saving + ["--buffer", "{256 - shortfall}"], () => {
     set_disk_fault(:slow(500us * save_time))
     job = lengths + List.filled(270, 0) + lengths
     with_relay(Quality { rate }, () => expect_one_connection(send_cuts(job), job.size))
@@ -138,6 +131,6 @@ test "whenever a sender goes silent, the torch stops within five seconds and a f
     wait(100ms * tenths)
     host("desk").pause(1m)
     wait(5s + 10ms * save_time)
-    expect status_from_bench().stdout.starts_with("idle; ")
+    expect run("status", on: "bench").stdout.starts_with("idle; ")
   })
 }

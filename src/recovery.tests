@@ -1,49 +1,17 @@
 // These tests run the real sender with a real table that has `--state`, and cut the table's power.
 import tasks
-import server/scenarios { Checkpoint, HostProcess, checkpoint, host, kill, power_loss, start, wait }
-import server/scenarios { main_host, read_file_bytes, send_sigterm, set_disk_fault, write_file }
-import ./shop { each_cut_once }
-import ./shop { bracket, cuts_since, expect_refusal_at_once, failed, printed, run, with_new_shop }
+import server/scenarios { Checkpoint, HostProcess, checkpoint, kill, main_host, read_file_bytes }
+import server/scenarios { send_sigterm, set_disk_fault, wait, write_file }
+import ./scene { Stop, cuts_since, each_cut_once, expect_unknown_sheet, failed, fast, from_to }
+import ./scene { numbers_cut, printed, restart, run, saving, start_sender, start_table }
+import ./scene { with_new_shop }
 
 with scenarios
 
-const options: List<Text> = ["--listen", "0.0.0.0:8090", "--speed", "2000", "--state", "state"]
+// A table that restarts with just these has no planned fault, and the usual buffer.
+const options: List<Text> = fast + saving
 
 const unconfirmed = "the table has restarted; check the sheet and give `same-sheet`"
-
-// The folder doesn't exist yet.
-fn with_saving_table(faults: [Str] = [], scene: fn()) {
-  settings: List<Str> = ["--speed", "2000", "--state", "state"]
-  with_new_shop(settings + faults, () => {
-    host("desk").write_file("bracket.cut", bracket)
-    scene()
-  })
-}
-
-type Stop = killed | power_cut
-
-// The table comes back with no planned fault.
-fn restart(stop: Stop) {
-  match stop {
-    :killed => kill()
-    :power_cut => power_loss()
-  }
-
-  start(options)
-}
-
-pub fn send_in_background(file: Str) -> HostProcess {
-  host("desk").start_command("--table server:8090 send {file}", program: "sender")
-}
-
-pub fn numbers_cut(since: Checkpoint) -> List<Int> {
-  cuts_since(since)
-    .map(line => line.cut(':').0.trim_prefix("cut ").to_int() else panic("no number"))
-}
-
-pub fn from_to(first: Int, last: Int) -> List<Int> {
-  List.filled_by(last + 1 - first, i => first + i)
-}
 
 fn expect_no_cut() {
   since = checkpoint()
@@ -52,13 +20,13 @@ fn expect_no_cut() {
 }
 
 test "a new folder has no sheet to confirm, and then saves a blank one" {
-  with_saving_table(() => {
+  with_new_shop(options, () => {
     expect run("status") == printed("idle; sheet unknown")
     expect run("same-sheet") == failed("there's no saved sheet to confirm")
-    expect_refusal_at_once()
+    expect_unknown_sheet()
 
     _ = run("new-sheet")
-    restart(each(Stop.all))
+    restart(each(Stop.all), options)
     expect run("status") == printed("idle; sheet unknown; saved: blank sheet")
     expect run("same-sheet") == printed("idle; blank sheet")
     expect run("same-sheet") == failed("there's no saved sheet to confirm")
@@ -67,11 +35,11 @@ test "a new folder has no sheet to confirm, and then saves a blank one" {
 
 // Restarts the table at a flameout in segment 6, and passes the scene the sender that's waiting.
 fn with_restart_at_flameout(scene: fn(HostProcess)) {
-  with_saving_table(["--flameout-at", "6"], () => {
+  with_new_shop(options + ["--flameout-at", "6"], () => {
     _ = run("new-sheet")
-    job = send_in_background("bracket.cut")
+    job = start_sender("send bracket.cut")
     wait(1s)
-    restart(each(Stop.all))
+    restart(each(Stop.all), options)
     wait(2s)
     expect run("status") == printed("flamed out; sheet unknown; saved: 5 of 15 cut")
     expect job.exit_code() is none
@@ -106,19 +74,19 @@ test "`scrap` gives up a saved sheet for good, and stops its sender" {
     expect run("scrap") == printed("idle; blank sheet")
     expect job.wait_for_exit(10s) == 1 and cuts_since(since) == []
 
-    restart(:power_cut)
+    restart(:power_cut, options)
     expect run("status") == printed("idle; sheet unknown; saved: blank sheet")
   })
 }
 
 test "a finished job stays finished through any number of restarts" {
   stop = each(Stop.all)
-  with_saving_table(() => {
+  with_new_shop(options, () => {
     _ = run("new-sheet")
     expect run("send bracket.cut").exit_code == 0
     since = checkpoint()
-    restart(stop)
-    restart(stop)
+    restart(stop, options)
+    restart(stop, options)
     expect run("status") == printed("idle; sheet unknown; saved: 15 of 15 cut")
 
     waiting = checkpoint()
@@ -135,29 +103,29 @@ test "a finished job stays finished through any number of restarts" {
       == printed("this sheet has no segments left to cut\ndone: 15 of 15 cut")
     expect cuts_since(since) == []
 
-    restart(stop)
+    restart(stop, options)
     expect run("new-sheet") == printed("idle; blank sheet")
   })
 }
 
 test "a flameout is saved even before there's a sheet, and so is its end" {
-  with_saving_table(() => {
+  with_new_shop(options, () => {
     _ = run("flameout")
-    restart(:power_cut)
+    restart(:power_cut, options)
     expect run("status") == printed("flamed out; sheet unknown")
     expect run("same-sheet") == failed("there's no saved sheet to confirm")
     _ = run("resume")
-    restart(:power_cut)
+    restart(:power_cut, options)
     expect run("status") == printed("idle; sheet unknown")
   })
 }
 
 test "a planned drop still loses the report of a cut, which has been saved" {
-  with_saving_table(["--drop-at", "5"], () => {
+  with_new_shop(options + ["--drop-at", "5"], () => {
     _ = run("new-sheet")
     result = run("send bracket.cut --retry-for 0s")
     expect result.exit_code == 1 and result.stdout.ends_with("\ncut 4 of 15\n")
-    restart(:power_cut)
+    restart(:power_cut, options)
     expect run("status") == printed("idle; sheet unknown; saved: 5 of 15 cut")
   })
 }
@@ -172,7 +140,7 @@ fn refusal_of(folder: Str) -> Text {
 }
 
 test "a table doesn't start on a folder that's in use, damaged or a plain file" {
-  with_saving_table(() => {
+  with_new_shop(options, () => {
     expect refusal_of("state") == "table: another table is using the state folder\n"
     _ = run("new-sheet")
     expect run("send bracket.cut").exit_code == 0
@@ -189,7 +157,7 @@ test "a table doesn't start on a folder that's in use, damaged or a plain file" 
 }
 
 test "a table doesn't start if it can't save, and leaves what's saved" {
-  with_saving_table(() => {
+  with_new_shop(options, () => {
     _ = run("new-sheet")
     kill()
     saved = read_file_bytes("state/table.state")
@@ -200,10 +168,10 @@ test "a table doesn't start if it can't save, and leaves what's saved" {
 }
 
 test "when a save fails, the table stops without a word of that cut, and picks up once it's mended" {
-  with_saving_table(() => {
+  with_new_shop(options, () => {
     _ = run("new-sheet")
     since = checkpoint()
-    job = send_in_background("bracket.cut")
+    job = start_sender("send bracket.cut")
     while numbers_cut(since).size < 5 { wait(1ms) }
     set_disk_fault(each(:full, :error))
     wait(3s)
@@ -212,7 +180,7 @@ test "when a save fails, the table stops without a word of that cut, and picks u
     expect not job.stdout().contains("cut 6 of 15")
 
     set_disk_fault(:ok)
-    start([])
+    start_table()
     expect run("status") == printed("idle; sheet unknown; saved: 5 of 15 cut")
     _ = run("same-sheet")
     expect job.wait_for_exit(10s) == 0 and numbers_cut(since) == from_to(1, 15)
@@ -220,7 +188,7 @@ test "when a save fails, the table stops without a word of that cut, and picks u
 }
 
 test "a command that can't be saved isn't answered" {
-  with_saving_table(() => {
+  with_new_shop(options, () => {
     _ = run("flameout")
     since = checkpoint()
     set_disk_fault(:full)
@@ -229,17 +197,17 @@ test "a command that can't be saved isn't answered" {
     expect since.exit_codes(on: main_host()) == [1]
 
     set_disk_fault(:ok)
-    start([])
+    start_table()
     expect run("status") == printed("flamed out; sheet unknown")
   })
 }
 
 test "on a slow disk, commands get their turns among the cuts, and the sender stays connected" {
-  with_saving_table(() => {
+  with_new_shop(options, () => {
     _ = run("new-sheet")
     since = checkpoint()
     set_disk_fault(:slow(300ms))
-    job = send_in_background("bracket.cut")
+    job = start_sender("send bracket.cut")
     wait(3s)
     results =
       simulate(only: [], () => tasks.map(["flameout", "status", "scrap"], word => run(word)))
@@ -255,16 +223,16 @@ test "on a slow disk, commands get their turns among the cuts, and the sender st
 }
 
 test "a shutdown during a save finishes it, and prints that cut" {
-  with_saving_table(() => {
+  with_new_shop(options, () => {
     _ = run("new-sheet")
     since = checkpoint()
     set_disk_fault(:slow(300ms))
-    _ = send_in_background("bracket.cut")
+    _ = start_sender("send bracket.cut")
     wait(2s + 100ms * each(0..6))
     send_sigterm()
     expect since.exit_codes(on: main_host()) == [0]
     set_disk_fault(:ok)
-    restart(:power_cut)
+    restart(:power_cut, options)
     expect run("status")
       == printed("idle; sheet unknown; saved: {numbers_cut(since).size} of 15 cut")
   })
@@ -272,7 +240,7 @@ test "a shutdown during a save finishes it, and prints that cut" {
 
 // ## Power cuts at any moment
 
-fn table_status() -> Text {
+fn printed_status() -> Text {
   result = run("status")
   expect result.exit_code == 0
   result.stdout
@@ -280,7 +248,7 @@ fn table_status() -> Text {
 
 // How many cuts a table that has just started has saved.
 fn saved_count() -> Int {
-  saved = table_status().cut_text("sheet unknown; saved: ").1 else panic("no sheet was saved")
+  saved = printed_status().cut_text("sheet unknown; saved: ").1 else panic("no sheet was saved")
   if saved == "blank sheet\n" { return 0 }
   saved.cut(' ').0.to_int() else panic("the status has no count")
 }
@@ -296,16 +264,16 @@ fn count_after(this_run: Checkpoint, count: Int) -> Int {
 }
 
 test "whatever fails during a save, the job picks up right after the last finished segment" {
-  with_saving_table(() => {
+  with_new_shop(options, () => {
     _ = run("new-sheet")
     first_run = checkpoint()
     job = simulate(() => {
-      sending = send_in_background("steps.cut")
+      sending = start_sender("send steps.cut")
       wait(1s)
       sending
     })
 
-    restart(:power_cut)
+    restart(:power_cut, options)
     count = count_after(first_run, 0)
     second_run = checkpoint()
     expect_no_cut()
@@ -317,16 +285,16 @@ test "whatever fails during a save, the job picks up right after the last finish
 }
 
 test "whatever fails, a flameout that was answered lasts, and so does a `scrap`" {
-  with_saving_table(() => {
+  with_new_shop(options, () => {
     _ = run("new-sheet")
     _ = run("send steps.cut")
     wait(1s)
     (flameout, scrap) = simulate(() => tasks.all(() => run("flameout"), () => run("scrap")))
 
     wait(10s)
-    settled = table_status()
-    restart(:power_cut)
-    after = table_status()
+    settled = printed_status()
+    restart(:power_cut, options)
+    after = printed_status()
     for (result, words) in [(flameout, "flamed out"), (scrap, "blank sheet")] {
       expect after.contains(words) == settled.contains(words)
       if result.exit_code == 0 { expect after.contains(words) }
@@ -341,10 +309,10 @@ type Steps = List<(Pause, Step)> where it.size <= 10
 test "in any order of restarts and commands, the table cuts only when told to, and each segment once" (
   steps: Steps,
 ) {
-  with_saving_table(() => {
+  with_new_shop(options, () => {
     _ = run("new-sheet")
     set_disk_fault(:slow(10ms))  // So that a restart can come in the middle of a save.
-    var job = send_in_background("bracket.cut --retry-for 1h")
+    var job = start_sender("send bracket.cut --retry-for 1h")
     var this_run = checkpoint(), count = 0, is_confirmed = true, is_flamed_out = false
     for (pause, step) in steps {
       since = checkpoint()
@@ -353,7 +321,7 @@ test "in any order of restarts and commands, the table cuts only when told to, a
 
       match step {
         :restart(stop) => {
-          restart(stop)
+          restart(stop, options)
           count = count_after(this_run, count)
           (this_run, is_confirmed) = (checkpoint(), false)
         }
@@ -369,11 +337,11 @@ test "in any order of restarts and commands, the table cuts only when told to, a
         }
         :restart_sender => {
           job.signal(:kill)
-          job = send_in_background("bracket.cut --retry-for 1h")
+          job = start_sender("send bracket.cut --retry-for 1h")
         }
       }
 
-      expect table_status().starts_with("flamed out") == is_flamed_out
+      expect printed_status().starts_with("flamed out") == is_flamed_out
     }
 
     _ = run("same-sheet")

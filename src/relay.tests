@@ -1,7 +1,9 @@
 // A relay that stands between senders and the table in a scene, and plays a bad link.
 import net
 import tasks
-import server/scenarios { HostProcess, host, wait }
+import server/scenarios { host, wait }
+
+pub const address = "relay:7001"
 
 pub data Quality {
   hold: Duration = 0s,           // How long it holds a change of sheet.
@@ -33,10 +35,6 @@ pub fn with_relay(quality: Quality, scene: fn()) {
       )
     }),
   )
-}
-
-pub fn start_through_relay(command: Str) -> HostProcess {
-  host("desk").start_command("--table relay:7001 {command}", program: "sender")
 }
 
 // Whichever end hangs up, the relay hangs up on the other.

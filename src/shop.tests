@@ -1,66 +1,11 @@
 // These tests run the real table and the real sender together, on simulated machines.
 import tasks
-import server/scenarios { CommandResult, HostProcess, Checkpoint, checkpoint, host, kill, wait }
-import server/scenarios { heal_network, listen_at, partition, start, write_bytes }
-import ./main as simulator
-import ./sender/main as sender
+import server/scenarios { Checkpoint, CommandResult, HostProcess, checkpoint, heal_network, host }
+import server/scenarios { kill, listen_at, partition, wait, write_bytes }
+import ./scene { cuts_since, each_cut_once, expect_unknown_sheet, failed, fast, printed, restart }
+import ./scene { run, start_sender, start_table, steps, unknown_sheet, with_new_shop, with_shop }
 
 with scenarios
-
-// Five segments, each of which takes a second.
-const steps = "move 0 0\ncut 50 0\ncut 50 50\ncut 100 50\nmove 0 100\ncut 30 140\ncut 30 190\n"
-
-pub const each_cut_once: List<Text> = [
-  "cut 1: 0,0 -> 50,0",
-  "cut 2: 50,0 -> 50,50",
-  "cut 3: 50,50 -> 100,50",
-  "cut 4: 0,100 -> 30,140",
-  "cut 5: 30,140 -> 30,190",
-]
-
-// The table has room for three segments.
-pub fn with_new_shop(faults: [Str] = [], scene: fn()) {
-  settings: List<Str> = ["--listen", "0.0.0.0:8090", "--buffer", "3"]
-  scenarios.run(
-    simulator.main,
-    settings: settings + faults,
-    other_programs: _ => sender.main(),
-    () => {
-      host("desk").write_file("steps.cut", steps)
-      scene()
-    },
-  )
-}
-
-// The same, once the operator has put on a blank sheet.
-pub fn with_shop(faults: [Str] = [], scene: fn()) {
-  with_new_shop(faults, () => {
-    expect run("new-sheet") == printed("idle; blank sheet")
-    scene()
-  })
-}
-
-pub fn run(command: Str) -> CommandResult {
-  host("desk").run_command("--table server:8090 {command}", program: "sender")
-}
-
-pub fn start_sending() -> HostProcess {
-  host("desk").start_command("--table server:8090 send steps.cut", program: "sender")
-}
-
-// What the torch has cut, by the table's own record.
-pub fn cuts_since(since: Checkpoint) -> List<Text> {
-  since.output().lines().filter(line => line.contains(" -> ")).map(line => Text(line))
-}
-
-pub fn printed(line: Str) -> CommandResult { CommandResult { exit_code: 0, stdout: "{line}\n" } }
-
-pub fn failed(message: Str) -> CommandResult {
-  CommandResult { exit_code: 1, stderr: "sender: {message}\n" }
-}
-
-const unknown_sheet =
-  "the table doesn't know what has been cut; put on a blank sheet and give `new-sheet`"
 
 test "each of the operator's commands shows how the table stands" {
   with_shop(() => {
@@ -92,7 +37,7 @@ test "a job is cut once, and again only on a new sheet" {
 test "after a flameout, the sender waits for the operator and picks up after the last cut" {
   with_shop(["--flameout-at", "3"], () => {
     since = checkpoint()
-    job = start_sending()
+    job = start_sender("send steps.cut")
     wait(1m)
     expect run("status") == printed("flamed out; 2 of 5 cut, 0 in the buffer")
     expect run("resume").exit_code == 0
@@ -115,7 +60,7 @@ test "after a flameout, the sender waits for the operator and picks up after the
 test "a sender that's started again picks up its own job, but not an edited one" {
   with_shop(() => {
     since = checkpoint()
-    job = start_sending()
+    job = start_sender("send steps.cut")
     wait(2.5s)
     job.signal(:kill)
 
@@ -152,7 +97,7 @@ test "a cut whose report is lost with the connection isn't repeated, even the la
 test "a flameout during a network outage still waits for the operator" {
   with_shop(["--flameout-at", "2"], () => {
     since = checkpoint()
-    job = start_sending()
+    job = start_sender("send steps.cut")
     wait(500ms)
     partition([host("desk")])
     wait(20s)
@@ -169,12 +114,12 @@ test "a flameout during a network outage still waits for the operator" {
 
 test "a `resume` that was lost can't turn up later and end another flameout" {
   with_shop(["--flameout-at", "1", "--flameout-at", "3"], () => {
-    _ = start_sending()
+    _ = start_sender("send steps.cut")
     wait(1s)
 
     // A tunnel, such as ssh's, takes the connection while its own link to the table is down.
     listen_at("near end", 7001)
-    operator = host("desk").start_command("--table server:7001 resume", program: "sender")
+    operator = start_sender("resume", via: "server:7001")
     held = write_bytes("near end", [], 200ms).bytes()
     expect operator.wait_for_exit(10s) == 1
     expect run("status") == printed("flamed out; 0 of 5 cut, 0 in the buffer")
@@ -210,7 +155,7 @@ test "wherever a command is held up, `status` soon has the last word on it" (lim
     before = run("status")
 
     listen_at("near end", 7001)
-    operator = host("desk").start_command("--table server:7001 {command}", program: "sender")
+    operator = start_sender(command, via: "server:7001")
     held = tunnel(limit)
     expect operator.wait_for_exit(10s) == if held.is_empty() { 0 } else { 1 }
     wait(10s)
@@ -224,10 +169,9 @@ test "wherever a command is held up, `status` soon has the last word on it" (lim
 
 test "a sender stops if the table comes back with another sheet" {
   with_shop(() => {
-    job = start_sending()
+    job = start_sender("send steps.cut")
     wait(2.5s)
-    kill()
-    start([])
+    restart(:killed)
     expect job.wait_for_exit(10s) == 1
     expect job.stderr()
       .ends_with("sender: the sheet has been changed, or the table has restarted\n")
@@ -237,11 +181,10 @@ test "a sender stops if the table comes back with another sheet" {
 
 test "a job that's sent again after a restart doesn't cut the same metal again" {
   with_shop(() => {
-    _ = start_sending()
+    _ = start_sender("send steps.cut")
     wait(2.5s)
     since = checkpoint()
-    kill()
-    start([])
+    restart(:killed)
 
     again = run("send steps.cut")
     expect cuts_since(since) == []
@@ -251,15 +194,12 @@ test "a job that's sent again after a restart doesn't cut the same metal again" 
 
 test "a sender stops if its sheet was scrapped while it was cut off" {
   with_shop(() => {
-    job = start_sending()
+    job = start_sender("send steps.cut")
     wait(1.5s)
     partition([host("desk")])
     wait(10s)
-    bench = host("bench")
-    expect bench.run_command("--table server:8090 new-sheet", program: "sender")
-      == failed("the job on this sheet isn't finished")
-    expect bench.run_command("--table server:8090 scrap", program: "sender")
-      == printed("idle; blank sheet")
+    expect run("new-sheet", on: "bench") == failed("the job on this sheet isn't finished")
+    expect run("scrap", on: "bench") == printed("idle; blank sheet")
 
     since = checkpoint()
     heal_network()
@@ -272,19 +212,16 @@ test "a sender stops if its sheet was scrapped while it was cut off" {
 
 test "a sender that's waiting its turn doesn't start the job again when the sheet goes" {
   with_shop(["--flameout-at", "3"], () => {
-    first = start_sending()
+    first = start_sender("send steps.cut")
     wait(500ms)
-    second = start_sending()
+    second = start_sender("send steps.cut")
     wait(3s)
     expect second.stderr() == "a sender is using the table; trying again\n"
 
     since = checkpoint()
     first.signal(:kill)
     match each("restart", "scrap") {
-      "restart" => {
-        kill()
-        start([])
-      }
+      "restart" => restart(:killed)
       command => expect run(command) == printed("flamed out; blank sheet")
     }
 
@@ -300,7 +237,7 @@ test "a sender that's waiting its turn doesn't start the job again when the shee
 test "another job is refused at once, and doesn't disturb the one that's being cut" {
   with_shop(() => {
     since = checkpoint()
-    job = start_sending()
+    job = start_sender("send steps.cut")
     wait(1.5s)
     host("desk").write_file("other.cut", "move 0 0\ncut 1 1\n")
     expect run("send other.cut") == failed("the sheet on the table belongs to another job")
@@ -312,7 +249,7 @@ test "another job is refused at once, and doesn't disturb the one that's being c
 
 test "a planned fault happens once in a run of the table, and not on each sheet" {
   with_shop(["--flameout-at", "2", "--drop-at", "4"], () => {
-    job = start_sending()
+    job = start_sender("send steps.cut")
     wait(3s)
     _ = run("resume")
     expect job.wait_for_exit(10s) == 0
@@ -351,7 +288,7 @@ test "whatever fails, no segment is skipped or cut twice in one sheet" {
   with_shop(["--drop-at", "1"], () => {
     since = checkpoint()
     simulate(() => {
-      _ = start_sending()
+      _ = start_sender("send steps.cut")
       wait(2.5s)
       _ = run("flameout")
       _ = run("resume")
@@ -383,7 +320,7 @@ test "whatever the order of mishaps, a flameout holds and a finished job has all
 ) {
   with_shop(["--drop-at", "3"], () => {
     since = checkpoint()
-    var jobs: List<HostProcess> = [start_sending()], cuts_at_flameout: Int? = none
+    var jobs: List<HostProcess> = [start_sender("send steps.cut")], cuts_at_flameout: Int? = none
     for (tenths, mishap) in mishaps {
       wait(100ms * tenths)
       if cuts_at_flameout is some(count) { expect cuts_since(since).size == count }
@@ -405,9 +342,9 @@ test "whatever the order of mishaps, a flameout holds and a finished job has all
         }
         :kill_sender => {
           for job in jobs { job.signal(:kill) }
-          jobs = [start_sending()]
+          jobs = [start_sender("send steps.cut")]
         }
-        :second_sender => jobs.push(start_sending())
+        :second_sender => jobs.push(start_sender("send steps.cut"))
       }
     }
 
@@ -424,43 +361,25 @@ test "whatever the order of mishaps, a flameout holds and a finished job has all
 
 // ## A table that has just started
 
-pub const bracket: [u8] = embed "../jobs/bracket.cut"
-
-fn with_bracket(scene: fn()) {
-  with_new_shop(["--speed", "2000"], () => {
-    host("desk").write_file("bracket.cut", bracket)
-    scene()
-  })
-}
-
-pub fn expect_refusal_at_once() {
-  since = checkpoint()
-  expect run("send bracket.cut --retry-for 1m") == failed(unknown_sheet)
-  expect checkpoint().at - since.at < 1000
-  wait(3s)
-  expect cuts_since(since) == []
-}
-
 test "a table that has just started takes no job" {
-  with_bracket(() => {
+  with_new_shop(fast, () => {
     expect run("status") == printed("idle; sheet unknown")
-    expect_refusal_at_once()
+    expect_unknown_sheet()
     expect run("status") == printed("idle; sheet unknown")
   })
 }
 
 test "without `--state`, there's no sheet to confirm after a restart" {
-  with_bracket(() => {
+  with_new_shop(fast, () => {
     _ = run("new-sheet")
-    kill()
-    start([])
+    restart(:killed)
     expect run("same-sheet") == failed("there's no saved sheet to confirm")
-    expect_refusal_at_once()
+    expect_unknown_sheet()
   })
 }
 
 test "either command for a blank sheet lets the job be cut" {
-  with_bracket(() => {
+  with_new_shop(fast, () => {
     since = checkpoint()
     expect run(each("new-sheet", "scrap")) == printed("idle; blank sheet")
     result = run("send bracket.cut")
@@ -471,12 +390,12 @@ test "either command for a blank sheet lets the job be cut" {
 }
 
 test "a sender that was waiting for the table to start doesn't wait for a blank sheet" {
-  with_bracket(() => {
+  with_new_shop(fast, () => {
     kill()
     since = checkpoint()
-    job = host("desk").start_command("--table server:8090 send bracket.cut", program: "sender")
+    job = start_sender("send bracket.cut")
     wait(1s)
-    start([])
+    start_table()
     expect job.wait_for_exit(2s) == 1
     expect job.stderr() == "can't reach the table; trying again\nsender: {unknown_sheet}\n"
 
@@ -488,11 +407,11 @@ test "a sender that was waiting for the table to start doesn't wait for a blank 
 }
 
 test "`flameout` and `resume` leave the sheet unknown" {
-  with_bracket(() => {
+  with_new_shop(fast, () => {
     expect run("flameout") == printed("flamed out; sheet unknown")
-    expect_refusal_at_once()
+    expect_unknown_sheet()
     expect run("resume") == printed("idle; sheet unknown")
-    expect_refusal_at_once()
+    expect_unknown_sheet()
     expect run("flameout") == printed("flamed out; sheet unknown")
     expect run("new-sheet") == printed("flamed out; blank sheet")
   })
@@ -510,14 +429,14 @@ test "however often the table starts, it cuts only metal that was called blank, 
     var unknown_since: Checkpoint? = checkpoint()
     for (tenths, step) in steps_taken {
       match step {
-        :send => jobs.push(start_sending())
+        :send => jobs.push(start_sender("send steps.cut"))
         :kill_senders => for job in jobs { job.signal(:kill) }
         :restart | :send_while_down => {
           kill()
           unknown_since = checkpoint()
-          if step is :send_while_down { jobs.push(start_sending()) }
+          if step is :send_while_down { jobs.push(start_sender("send steps.cut")) }
           wait(100ms * tenths)
-          start([])
+          start_table()
         }
         :flameout | :resume => _ = run(step.name)
         :new_sheet | :scrap => if run(step.name.replace("_", "-")).exit_code == 0 {
