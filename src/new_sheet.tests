@@ -1,13 +1,14 @@
 // These tests run `send --new-sheet` with the real table.
 import tasks
-import server/scenarios { HostProcess, checkpoint, heal_network, host, kill, listen_at, main_host }
-import server/scenarios { partition, wait, write_bytes }
+import server/scenarios { checkpoint, heal_network, host, kill, main_host, partition, wait }
+import server/scenarios { write_bytes }
 import /share/protocol { Open, Operate, Request }
-import ./relay { Quality, with_relay }
 import ./scene { cuts_since, each_cut_once, failed, fast, from_to, line_job, numbers_cut, printed }
 import ./scene {
-  restart, run, saving, start_sender, start_table, status_on_the_wire, with_new_shop,
+  restart, run, saving, start_sender, start_table, status_on_the_wire, with_new_shop, with_shop,
 }
+import ./tunnel { Stalled, carry_next_connection, hang_up_on_sender, sender_comes_back }
+import ./tunnel { start_stalled }
 
 with scenarios
 
@@ -239,58 +240,58 @@ test "`send --new-sheet` doesn't wait for the sender of a finished job to let go
   })
 }
 
-// Starts a sender whose connections go through the scene.
-fn send_through_tunnel(arguments: Str) -> HostProcess {
-  listen_at("near end", 7001)
-  start_sender("send {arguments}", via: "server:7001")
+// ## A change of sheet that's held up
+
+fn start_stalled_send(arguments: Str) -> Stalled {
+  stalled = start_stalled("send {arguments}")
+  expect stalled.held == Request.command(Operate { command: :new_sheet }).frame()
+  stalled
 }
 
-// Passes on the sender's `status` and its answer, and returns the command that follows.
-fn hold_command() -> List<u8> {
-  asked = write_bytes("near end", [], 2s).bytes()
-  held = write_bytes("near end", write_bytes("far end", asked, 200ms).bytes(), 200ms).bytes()
-  expect held == Request.command(Operate { command: :new_sheet }).frame()
-  held
+fn expect_to_have_failed(stalled: Stalled, message: Str) {
+  sender = stalled.sender
+  expect sender.exit_code() == 1
+  expect sender.stdout() == "" and sender.stderr() == "sender: {message}\n"
 }
 
 test "a job isn't cut if another has had a new sheet while its command was on the way" {
   with_new_shop(fast, () => {
     since = checkpoint()
-    job = send_through_tunnel("line.cut --new-sheet")
-    held = hold_command()
+    stalled = start_stalled_send("line.cut --new-sheet")
     cut_bracket()
-    expect write_bytes("near end", write_bytes("far end", held, 200ms).bytes(), 200ms).is_closed()
-    expect job.wait_for_exit(1s) == 1 and job.stderr() == "sender: {used}\n"
-    expect job.stdout() == "" and numbers_cut(since) == from_to(1, 15)
+    expect stalled.release().is_closed()
+    wait(1s)
+    expect_to_have_failed(stalled, used)
+    expect numbers_cut(since) == from_to(1, 15)
   })
 }
 
-// ## A change of sheet that's held up
-
-fn start_held_change() -> HostProcess {
-  expect run("new-sheet") == printed("idle; blank sheet")
-  start_sender(each("send line.cut --new-sheet", "new-sheet", "scrap"), via: relay.address)
-}
+fn each_change_of_sheet() -> Str { each("send line.cut --new-sheet", "new-sheet", "scrap") }
 
 test "a change of sheet that's held up while a job is cut leaves that job finished" {
-  with_new_shop(fast, () => with_relay(Quality { hold: 2s }, () => {
+  with_shop(fast, () => {
     since = checkpoint()
-    held = start_held_change()
-    wait(100ms)
+    stalled = start_stalled(each_change_of_sheet())
     expect run(each("send bracket.cut", "send bracket.cut --new-sheet")).exit_code == 0
-    _ = held.wait_for_exit(5s)
+    wait(1s)
+    _ = stalled.release()
+    wait(1s)
     expect run("status") == printed("idle; 15 of 15 cut, 0 in the buffer")
-    expect held.exit_code() == 1 and held.stdout() == "" and held.stderr() == "sender: {used}\n"
+    expect_to_have_failed(stalled, used)
     expect run("send bracket.cut").exit_code == 0 and numbers_cut(since) == from_to(1, 15)
-  }))
+  })
 }
 
 test "a change of sheet that's held up works if nothing is done meanwhile" {
-  with_new_shop(fast, () => with_relay(Quality { hold: 2s }, () => {
-    held = start_held_change()
-    expect held.wait_for_exit(1.9s) is none
-    expect held.wait_for_exit(1s) == 0 and held.stdout().starts_with("idle; blank sheet\n")
-  }))
+  with_shop(fast, () => {
+    command = each_change_of_sheet()
+    stalled = start_stalled(command)
+    expect stalled.sender.wait_for_exit(2s) is none
+    _ = stalled.release()
+    if command.starts_with("send") { carry_next_connection() }
+    expect stalled.sender.wait_for_exit(1s) == 0
+    expect stalled.sender.stdout().starts_with("idle; blank sheet\n")
+  })
 }
 
 // ## A command that gets no answer
@@ -299,11 +300,11 @@ test "a sender whose change of sheet gets no answer cuts nothing, and doesn't co
   with_new_shop(fast, () => {
     sheet = status_on_the_wire().sheet
     since = checkpoint()
-    job = send_through_tunnel("bracket.cut --new-sheet --retry-for 1m")
-    _ = write_bytes("far end", hold_command(), 200ms)
-    listen_at("near end", 7001)
-    expect write_bytes("near end", [], 1m).end is :refused
-    expect job.exit_code() == 1 and job.stdout() == "" and job.stderr() == "sender: {lost}\n"
+    stalled = start_stalled_send("bracket.cut --new-sheet --retry-for 1m")
+    _ = stalled.deliver()
+    hang_up_on_sender()
+    expect not sender_comes_back()
+    expect_to_have_failed(stalled, lost)
     expect cuts_since(since) == [] and run("status") == printed("idle; blank sheet")
     expect status_on_the_wire().sheet == sheet + 1
 
@@ -316,17 +317,16 @@ test "a sender whose change of sheet is lost or late doesn't give it again" {
     cut_bracket()
     before = status_on_the_wire()
     since = checkpoint()
-    job = send_through_tunnel("line.cut --new-sheet")
-    held = hold_command()
-    listen_at("near end", 7001)
+    stalled = start_stalled_send("line.cut --new-sheet")
+    hang_up_on_sender()
     is_late = each(false, true)
     if is_late {
       wait(4s)
-      expect not write_bytes("far end", held, 200ms).bytes().is_empty()
+      expect not stalled.deliver().is_empty()
     }
 
-    expect write_bytes("near end", [], 1m).end is :refused
-    expect job.exit_code() == 1 and job.stdout() == "" and job.stderr() == "sender: {lost}\n"
+    expect not sender_comes_back()
+    expect_to_have_failed(stalled, lost)
     expect cuts_since(since) == []
     expect status_on_the_wire().sheet == before.sheet + if is_late { 1 } else { 0 }
   })
@@ -335,10 +335,10 @@ test "a sender whose change of sheet is lost or late doesn't give it again" {
 test "a change of sheet that was saved just before a power cut still needs `same-sheet`" {
   with_new_shop(fast + saving, () => {
     since = checkpoint()
-    job = send_through_tunnel("line.cut --new-sheet")
-    _ = write_bytes("far end", hold_command(), 200ms)
+    stalled = start_stalled_send("line.cut --new-sheet")
+    _ = stalled.deliver()
     restart(:power_cut)
-    expect job.wait_for_exit(10s) == 1 and cuts_since(since) == []
+    expect stalled.sender.wait_for_exit(10s) == 1 and cuts_since(since) == []
     expect run("status") == printed("idle; sheet unknown; saved: blank sheet")
     expect run("same-sheet") == printed("idle; blank sheet")
     expect run("send line.cut").exit_code == 0 and numbers_cut(since) == [1]

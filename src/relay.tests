@@ -1,4 +1,5 @@
-// A relay that stands between senders and the table in a scene, and plays a bad link.
+// A relay that stands between senders and the table in a scene, and plays a link that's slow or
+// keeps dropping. To hold up a command, use src/tunnel.tests.
 import net
 import tasks
 import server/scenarios { host, wait }
@@ -6,7 +7,6 @@ import server/scenarios { host, wait }
 pub const address = "relay:7001"
 
 pub data Quality {
-  hold: Duration = 0s,           // How long it holds a change of sheet.
   rate: Int? = none,             // How many of the table's bytes it passes on in a second.
   lifetime: Duration = forever,  // It ends each connection after this long,
   bad_for: Duration = forever,   // unless that began after this much of the scene.
@@ -42,15 +42,12 @@ fn carry(near: net.Conn, quality: Quality) {
   far = net.connect("server", 8090) catch _ { return }
   tasks.cancel_when(
     () => pass_reports(far, near, quality.rate) catch _ {},
-    () => pass_requests(near, far, quality.hold) catch _ {},
+    () => pass_requests(near, far) catch _ {},
   )
 }
 
-fn pass_requests(near: net.Conn, far: net.Conn, hold: Duration) {
-  while near.next() is some(bytes) {
-    if bytes.contains(`"new_sheet"`) or bytes.contains(`"scrap"`) { _ = tasks.sleep(hold) }
-    far.add(bytes)
-  }
+fn pass_requests(near: net.Conn, far: net.Conn) {
+  while near.next() is some(bytes) { far.add(bytes) }
 }
 
 fn pass_reports(far: net.Conn, near: net.Conn, rate: Int?) {

@@ -1,9 +1,10 @@
 // These tests run the real table and the real sender together, on simulated machines.
 import tasks
 import server/scenarios { Checkpoint, CommandResult, HostProcess, checkpoint, heal_network, host }
-import server/scenarios { kill, listen_at, partition, wait, write_bytes }
+import server/scenarios { kill, partition, wait }
 import ./scene { cuts_since, each_cut_once, expect_unknown_sheet, failed, fast, printed, restart }
 import ./scene { run, start_sender, start_table, steps, unknown_sheet, with_new_shop, with_shop }
+import ./tunnel { start_stalled }
 
 with scenarios
 
@@ -117,31 +118,15 @@ test "a `resume` that was lost can't turn up later and end another flameout" {
     _ = start_sender("send steps.cut")
     wait(1s)
 
-    // A tunnel, such as ssh's, takes the connection while its own link to the table is down.
-    listen_at("near end", 7001)
-    operator = start_sender("resume", via: "server:7001")
-    held = write_bytes("near end", [], 200ms).bytes()
-    expect operator.wait_for_exit(10s) == 1
+    stalled = start_stalled("resume", limit: 0)
+    expect stalled.sender.wait_for_exit(10s) == 1
     expect run("status") == printed("flamed out; 0 of 5 cut, 0 in the buffer")
     expect run("resume").exit_code == 0
     wait(10s)
 
-    _ = write_bytes("far end", held, 200ms)
+    _ = stalled.deliver()
     expect run("status") == printed("flamed out; 2 of 5 cut, 0 in the buffer")
   })
-}
-
-// Passes a client's requests on, and the table's answers back, but stalls after that many bytes of
-// requests. Returns those that it's left holding.
-fn tunnel(limit: Int) -> List<u8> {
-  var room = limit, answer = List<u8>()
-  loop {
-    request = write_bytes("near end", answer, 200ms).bytes()
-    passed = request.first_items(room)
-    if not passed.is_empty() { answer = write_bytes("far end", passed, 200ms).bytes() }
-    if request.is_empty() or passed.size < request.size { return copy request[passed.size..] }
-    room -= passed.size
-  }
 }
 
 type StallPoint = Int where 0 <= it <= 90
@@ -154,15 +139,13 @@ test "wherever a command is held up, `status` soon has the last word on it" (lim
     if command == "resume" { _ = run("flameout") }
     before = run("status")
 
-    listen_at("near end", 7001)
-    operator = start_sender(command, via: "server:7001")
-    held = tunnel(limit)
-    expect operator.wait_for_exit(10s) == if held.is_empty() { 0 } else { 1 }
+    stalled = start_stalled(command, limit)
+    expect stalled.sender.wait_for_exit(10s) == if stalled.held.is_empty() { 0 } else { 1 }
     wait(10s)
     settled = run("status")
-    expect (settled != before) == held.is_empty()
+    expect (settled != before) == stalled.held.is_empty()
 
-    _ = write_bytes("far end", held, 200ms)
+    _ = stalled.deliver()
     expect run("status") == settled
   })
 }
