@@ -294,6 +294,25 @@ test "a change of sheet that's held up works if nothing is done meanwhile" {
   })
 }
 
+fn cut_part_of_a_segment() {
+  job = start_sender("send long.cut")
+  wait(500ms)
+  expect run("status") == printed("cutting; 0 of 1 cut, 1 in the buffer")
+  job.signal(:kill)
+  wait(1s)
+}
+
+test "a partly cut segment doesn't stop a `scrap` that's on its way" {
+  with_shop(() => {
+    cut_part_of_a_segment()
+    stalled = start_stalled("scrap")
+    cut_part_of_a_segment()
+    _ = stalled.release()
+    expect stalled.sender.wait_for_exit(1s) == 0
+    expect stalled.sender.stdout() == "idle; blank sheet\n"
+  })
+}
+
 // ## A command that gets no answer
 
 test "a sender whose change of sheet gets no answer cuts nothing, and doesn't come back" {

@@ -1,7 +1,8 @@
 // These tests run the real sender with a real table that has `--state`, and cut the table's power.
+import io
 import tasks
 import server/scenarios { Checkpoint, HostProcess, checkpoint, kill, main_host, read_file_bytes }
-import server/scenarios { send_sigterm, set_disk_fault, wait, write_file }
+import server/scenarios { remove_file, send_sigterm, set_disk_fault, wait, write_file }
 import ./scene { Stop, cuts_since, each_cut_once, expect_unknown_sheet, failed, fast, from_to }
 import ./scene { numbers_cut, printed, restart, run, saving, start_sender, start_table }
 import ./scene { with_new_shop }
@@ -153,6 +154,24 @@ test "a table doesn't start on a folder that's in use, damaged or a plain file" 
     write_file("plain", "text")
     expect refusal_of("plain").starts_with("table: can't use the state folder: ")
     expect read_file_bytes("plain") == "text"
+  })
+}
+
+test "a folder that has lost its file counts as a new one, and its other files are left alone" {
+  with_new_shop(options + ["--flameout-at", "6"], () => {
+    job = start_sender("send bracket.cut --new-sheet")
+    wait(1s)
+    job.signal(:kill)
+    expect run("status") == printed("flamed out; 5 of 15 cut, 0 in the buffer")
+    send_sigterm()
+    remove_file("state/table.state")
+    write_file("state/note.txt", "a note")
+
+    start_table()
+    expect run("status") == printed("idle; sheet unknown")
+    expect run("same-sheet") == failed("there's no saved sheet to confirm")
+    expect main_host().run_function(() => io.list_names("state")) == ["note.txt", "table.state"]
+    expect read_file_bytes("state/note.txt") == "a note"
   })
 }
 

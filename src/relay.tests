@@ -7,9 +7,10 @@ import server/scenarios { host, wait }
 pub const address = "relay:7001"
 
 pub data Quality {
-  rate: Int? = none,             // How many of the table's bytes it passes on in a second.
-  lifetime: Duration = forever,  // It ends each connection after this long,
-  bad_for: Duration = forever,   // unless that began after this much of the scene.
+  rate: Int? = none,                      // How many of the table's bytes it passes on in a second.
+  lifetime: Duration = forever,           // It ends each connection after this long,
+  bad_for: Duration = forever,            // unless that began after this much of the scene.
+  down: (Duration, Duration) = (0s, 0s),  // Between these times, it hangs up on new ones.
 }
 
 // The relay runs until the scene returns.
@@ -26,9 +27,10 @@ pub fn with_relay(quality: Quality, scene: fn()) {
         max_tasks: 8,
         () => listener.next_client(),
         near => {
-          is_bad = Clock.monotonic() - began < quality.bad_for
+          age = Clock.monotonic() - began
+          if quality.down.0 <= age < quality.down.1 { return }
           tasks.limit_waits(
-            if is_bad { quality.lifetime } else { forever },
+            if age < quality.bad_for { quality.lifetime } else { forever },
             () => carry(near, quality),
           )
         },

@@ -1,7 +1,7 @@
 // These tests run the real table and the real sender together, on simulated machines.
 import tasks
 import server/scenarios { Checkpoint, CommandResult, HostProcess, checkpoint, heal_network, host }
-import server/scenarios { kill, partition, wait }
+import server/scenarios { kill, main_host, partition, wait }
 import ./scene { cuts_since, each_cut_once, expect_unknown_sheet, failed, fast, printed, restart }
 import ./scene { run, start_sender, start_table, steps, unknown_sheet, with_new_shop, with_shop }
 import ./tunnel { start_stalled }
@@ -82,6 +82,59 @@ test "nothing is cut from a file with a mistake in it" {
 
     expect run("send missing.cut").exit_code == 2
     expect run("status") == printed("idle; blank sheet")
+  })
+}
+
+test "a job file that's cut short in its last line is taken for a whole one, and another job" {
+  with_new_shop(fast, () => {
+    since = checkpoint()
+    host("desk").write_file("short.cut", "move 0 0\ncut 30 4")
+    expect run("send short.cut --new-sheet").exit_code == 0
+    expect run("send line.cut") == failed("the sheet on the table belongs to another job")
+    expect cuts_since(since) == ["cut 1: 0,0 -> 30,4"]
+  })
+}
+
+test "a table doesn't start with a bad option, or on a port that's in use" {
+  with_new_shop(() => {
+    for size in [0, 257] {
+      result = main_host().run_command("--listen 0.0.0.0:8091 --buffer {size}")
+      expect result.exit_code == 2 and result.stdout == ""
+      expect result.stderr.lines().first() == "error: --buffer must be 1 to 256"
+    }
+
+    for option in ["--speed", "--flameout-at", "--drop-at"] {
+      result = main_host().run_command("--listen 0.0.0.0:8091 {option} 0")
+      expect result.exit_code == 2 and result.stdout == ""
+      expect result.stderr.starts_with("error: {option} ")
+    }
+
+    second = main_host().run_command("--listen 0.0.0.0:8090")
+    expect second.exit_code == 1 and second.stdout == ""
+    expect run("status") == printed("idle; sheet unknown")
+  })
+}
+
+test "a flameout and a drop in a job's only segment each happen once, and one `resume` is enough" {
+  with_new_shop(fast + ["--flameout-at", "1", "--drop-at", "1"], () => {
+    since = checkpoint()
+    job = start_sender("send line.cut --new-sheet")
+    wait(1s)
+    expect run("flameout") == printed("flamed out; 0 of 1 cut, 0 in the buffer")
+    expect since.output(on: main_host()) == "flameout during 1\n"
+    expect run("resume").exit_code == 0
+    expect job.wait_for_exit(10s) == 0
+    expect since.output(on: main_host()).lines()
+      == ["flameout during 1", "cut 1: 0,0 -> 30,40", "connection dropped after 1"]
+    expect job.stderr() == "lost the connection to the table; trying again\n"
+    expect job.stdout().lines() == [
+      "idle; blank sheet",
+      "starting at segment 1 of 1",
+      "flameout with 0 of 1 cut; waiting for `resume`",
+      "starting at segment 1 of 1",
+      "this sheet has no segments left to cut",
+      "done: 1 of 1 cut",
+    ]
   })
 }
 

@@ -303,6 +303,17 @@ def test_held_up_output():
     assert lines[back + 1 :] == cut_lines[stop:]
 
 
+def test_full_output():
+    """Every write to /dev/full fails, as on a full disk."""
+    send = sender(PORT, "send", BRACKET, "--new-sheet")
+    with new_table("--speed", "2000"), open("/dev/full", "w") as full:
+        job = subprocess.run(send, stdout=full, stderr=subprocess.PIPE, timeout=TIME_LIMIT)
+        assert job.returncode == 101, job
+        wait_for_line("table.log", "cut 15:")
+        assert operate("status") == "idle; 15 of 15 cut, 0 in the buffer\n"
+    assert numbers_cut() == list(range(1, 16))
+
+
 def test_short_jobs():
     """Each job follows the last at once. One that's sent before the table has started isn't cut."""
     send = sender(PORT, "send", BRACKET, "--new-sheet")
@@ -336,5 +347,6 @@ test_twenty_restarts()
 test_bad_folder()
 test_frozen_table()
 test_held_up_output()
+test_full_output()
 test_short_jobs()
 test_long_job(int(sys.argv[1]) if len(sys.argv) > 1 else 50_000)
