@@ -6,10 +6,7 @@ import server/listener
 import /share/frames
 import /share/protocol { Command, Operate, Refusal, Report, Request, Status, silence_limit }
 
-// How often one `send` may start at the same segment, without a flameout.
-pub const max_starts = 3
-
-pub type Error = unreachable | lost | refused(Refusal) | nonsense | stuck(segment: Int)
+pub type Error = unreachable | lost | refused(Refusal) | nonsense
 
 pub Error is Shown {
   fn text(self) -> LogLine {
@@ -18,8 +15,6 @@ pub Error is Shown {
       :lost => "lost the connection to the table"
       :refused(reason) => reason.message
       :nonsense => "the table sent a report that makes no sense"
-      :stuck(segment) =>
-        "segment {segment} was started {max_starts} times and never finished; check the link"
     }
   }
 }

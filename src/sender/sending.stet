@@ -5,14 +5,14 @@ import /share/protocol { Delivery, Job, Open, Report, SheetId, ping_interval }
 import ./link { Link }
 import ./path
 import ./retry { Outage, wait_to_retry }
-import ./starts { Starts }
+import ./starts { Starts, Stuck }
 import ./stream { Stream }
 
 // Returns once the table has reported all of the job cut. It gives up when it has gone for
 // `patience` without getting the table back, or has started at one segment too often. If `sheet` is
 // none, it takes the one that it finds on the table.
 pub fn send_job(address: settings.Peer, segments: [Segment], sheet: SheetId?, patience: Duration)
-    fails link.Error {
+    fails link.Error | Stuck {
   // What's sent under a number is that segment of the job, and a job gives no command but `status`.
   claim before Link.send(_, request) {
     match request {
@@ -73,7 +73,7 @@ pub fn send_job(address: settings.Peer, segments: [Segment], sheet: SheetId?, pa
       edit stream,
       edit starts,
       edit was_opened,
-    ) catch e {
+    ) catch link.Error(e) {
       stream.lose_connection()
       if not e.may_pass() { fail e }
       if was_opened { outage = none }
@@ -103,7 +103,7 @@ fn send_on_one_connection(
   edit stream: Stream,
   edit starts: Starts,
   edit was_opened: Bool,
-) fails link.Error {
+) fails link.Error | Stuck {
   // No credit is carried over from the last connection.
   proved require stream.run is none and stream.total == segments.size
 
@@ -112,7 +112,7 @@ fn send_on_one_connection(
   claim if old stream.sheet is some(sheet) { stream.sheet == sheet }
   claim stream.total == segments.size and stream.last_cut >= old stream.last_cut
   claim if succeeds { stream.last_cut == stream.total }
-  claim Starts.hear never failed _ or fails :stuck(_)
+  claim Starts.hear never failed _ or fails Stuck { .. }
 
   var to_table = open_job(address, job, edit stream)
   while not stream.is_done() {
@@ -174,7 +174,7 @@ fn keep_alive(edit to_table: Link) fails link.Error {
 
 // Waits for a report, and answers it if it's a ping.
 fn hear_next(edit to_table: Link, edit stream: Stream, edit starts: Starts) -> Report
-    fails link.Error {
+    fails link.Error | Stuck {
   // The stream hears each report once, and nothing else. One that it doesn't believe is a failure.
   claim Link.receive.calls.size == 1 and Stream.hear.calls.size <= 1
   claim before Stream.hear(_, heard) { last Link.receive returned report and report == heard }
