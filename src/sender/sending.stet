@@ -8,6 +8,18 @@ import ./retry { Outage, wait_to_retry }
 import ./starts { Starts, Stuck }
 import ./stream { Stream }
 
+// What one `send` remembers, from each connection to the next.
+type Session {
+  address: settings.Peer,
+  job: Job,
+  segments: [Segment],
+  stream: Stream,
+  starts: Starts,
+  outage: Outage? = none,  // Since it last had the table.
+}
+  claim @stream.total == @segments.size and @starts.segment <= @stream.last_cut + 1
+  claim every method { @job == old @job and @segments == old @segments }
+
 // Returns once the table has reported all of the job cut. It gives up when it has gone for
 // `patience` without getting the table back, or has started at one segment too often. If `sheet` is
 // none, it takes the one that it finds on the table.
@@ -36,9 +48,10 @@ pub fn send_job(address: settings.Peer, segments: [Segment], sheet: SheetId?, pa
   }
 
   // Each connection carries on from what the earlier ones learned.
-  claim before send_on_one_connection(stream: now) {
-    every send_on_one_connection(stream: earlier) failed _ {
-      now.last_cut >= earlier.last_cut and (earlier.sheet is none or now.sheet == earlier.sheet)
+  claim before Session.send_on_one_connection(now) {
+    every Session.send_on_one_connection(earlier) failed _ {
+      now.stream.last_cut >= earlier.stream.last_cut
+        and (earlier.stream.sheet is none or now.stream.sheet == earlier.stream.sheet)
     }
   }
 
@@ -47,41 +60,38 @@ pub fn send_job(address: settings.Peer, segments: [Segment], sheet: SheetId?, pa
   claim before Link.send { Starts.hear never failed _ }
 
   // The link and the stream are used only by the functions below, which keep them in step.
-  claim never uses Link.send except [open_job, send_next, keep_alive, hear_next]
-  claim never uses Stream.next_to_send except [send_next]
-  claim never uses Stream.hear except [hear_next]
-  claim never uses Starts.hear except [hear_next]
-  claim never uses Link.receive except [open_job, hear_next]
+  claim never uses Link.send except [
+    Session.open_job,
+    Session.send_next,
+    keep_alive,
+    Session.hear_next,
+  ]
+  claim never uses Stream.next_to_send except [Session.send_next]
+  claim never uses Stream.hear except [Session.hear_next]
+  claim never uses Starts.hear except [Session.hear_next]
+  claim never uses Link.receive except [Session.open_job, Session.hear_next]
 
   // The job is only called done when the table has reported its last segment cut.
   claim before print_done(stream) { stream.last_cut == segments.size }
   claim if succeeds { print_done called }
 
   job = path.identify(segments)
-  var stream = Stream(job.segments), starts = Starts(), outage: Outage? = none
-  if sheet is some(named) { stream.settle_on(named) }
+  var session = Session { address, job, segments, stream: Stream(job.segments), starts: Starts() }
+  if sheet is some(named) { session.stream.settle_on(named) }
   loop {
-    invariant has_only_asked_for(job, stream.sheet)
-    invariant sheet is none or stream.sheet == sheet
+    invariant session.job == path.identify(segments) and session.segments == segments
+    invariant has_only_asked_for(session.job, session.stream.sheet)
+    invariant sheet is none or session.stream.sheet == sheet
     invariant Starts.hear never failed _
 
-    var was_opened = false
-    send_on_one_connection(
-      address,
-      job,
-      segments,
-      edit stream,
-      edit starts,
-      edit was_opened,
-    ) catch link.Error(e) {
-      stream.lose_connection()
+    session.send_on_one_connection() catch link.Error(e) {
+      session.stream.lose_connection()
       if not e.may_pass() { fail e }
-      if was_opened { outage = none }
-      wait_to_retry(edit outage, e, patience)
+      wait_to_retry(edit session.outage, e, patience)
       continue
     }
 
-    return print_done(stream)
+    return print_done(session.stream)
   }
 }
 
@@ -96,59 +106,51 @@ fn print_done(stream: Stream) {
   Console.print("done: {stream.last_cut} of {stream.total} cut")
 }
 
-fn send_on_one_connection(
-  address: settings.Peer,
-  job: Job,
-  segments: [Segment],
-  edit stream: Stream,
-  edit starts: Starts,
-  edit was_opened: Bool,
-) fails link.Error | Stuck {
+fn Session.send_on_one_connection(edit self) fails link.Error | Stuck {
   // No credit is carried over from the last connection.
-  proved require stream.run is none and stream.total == segments.size
+  proved require @stream.run is none
 
   // The sender comes back only for the sheet that it was cutting.
-  claim has_only_asked_for(job, stream.sheet)
-  claim if old stream.sheet is some(sheet) { stream.sheet == sheet }
-  claim stream.total == segments.size and stream.last_cut >= old stream.last_cut
-  claim if succeeds { stream.last_cut == stream.total }
+  claim has_only_asked_for(@job, @stream.sheet)
+  claim if old @stream.sheet is some(sheet) { @stream.sheet == sheet }
+  claim @stream.last_cut >= old @stream.last_cut
+  claim if succeeds { @stream.last_cut == @stream.total }
   claim Starts.hear never failed _ or fails Stuck { .. }
 
-  var to_table = open_job(address, job, edit stream)
-  while not stream.is_done() {
-    invariant has_only_asked_for(job, stream.sheet)
+  var to_table = @open_job()
+  while not @stream.is_done() {
+    invariant has_only_asked_for(@job, @stream.sheet)
 
-    while send_next(edit to_table, edit stream, segments) {
-      invariant has_only_asked_for(job, stream.sheet)
+    while @send_next(edit to_table) {
+      invariant has_only_asked_for(@job, @stream.sheet)
     }
 
     keep_alive(edit to_table)
-    report = hear_next(edit to_table, edit stream, edit starts)
-    if report is :opened(_) { was_opened = true }
-    if news(report, stream) is some(line) { Console.print(line) }
+    report = @hear_next(edit to_table)
+    if report is :opened(_) { @outage = none }
+    if news(report, @stream) is some(line) { Console.print(line) }
   }
 }
 
 // A busy table doesn't name its sheet, so the sender finds that out first. Otherwise one that was
 // waiting its turn would take whichever sheet came next.
-fn open_job(address: settings.Peer, job: Job, edit stream: Stream) -> Link fails link.Error {
+fn Session.open_job(edit self) -> Link fails link.Error {
   claim before Stream.settle_on(_, sheet) {
     last Link.ask returned status and status.sheet == sheet
   }
 
   claim if succeeds {
-    Link.send(request: :open(Open { job, sheet: stream.sheet })) returned _
+    Link.send(request: :open(Open { job: @job, sheet: @stream.sheet })) returned _
   }
 
-  var to_table = link.connect(address)
-  if stream.sheet is none { stream.settle_on(to_table.ask(:status).sheet) }
-  to_table.send(:open(Open { job, sheet: stream.sheet }))
+  var to_table = link.connect(@address)
+  if @stream.sheet is none { @stream.settle_on(to_table.ask(:status).sheet) }
+  to_table.send(:open(Open { job: @job, sheet: @stream.sheet }))
   to_table
 }
 
 // Sends the next segment. Returns false if there's none, or no credit for it.
-fn send_next(edit to_table: Link, edit stream: Stream, segments: [Segment]) -> Bool
-    fails link.Error {
+fn Session.send_next(edit self, edit to_table: Link) -> Bool fails link.Error {
   // Each credit that's spent sends one segment, and no segment is sent without one.
   claim Stream.next_to_send.calls.size == 1 and Link.send.calls.size <= 1
   claim if succeeds { Stream.next_to_send returned none or Link.send returned _ }
@@ -159,8 +161,8 @@ fn send_next(edit to_table: Link, edit stream: Stream, segments: [Segment]) -> B
       and delivery.number == permit.number
   }
 
-  permit = stream.next_to_send() else return false
-  segment = segments[permit.number - 1]
+  permit = @stream.next_to_send() else return false
+  segment = @segments[permit.number - 1]
   to_table.send(:segment(Delivery { epoch: permit.epoch, number: permit.number, segment }))
   true
 }
@@ -173,8 +175,7 @@ fn keep_alive(edit to_table: Link) fails link.Error {
 }
 
 // Waits for a report, and answers it if it's a ping.
-fn hear_next(edit to_table: Link, edit stream: Stream, edit starts: Starts) -> Report
-    fails link.Error | Stuck {
+fn Session.hear_next(edit self, edit to_table: Link) -> Report fails link.Error | Stuck {
   // The stream hears each report once, and nothing else. One that it doesn't believe is a failure.
   claim Link.receive.calls.size == 1 and Stream.hear.calls.size <= 1
   claim before Stream.hear(_, heard) { last Link.receive returned report and report == heard }
@@ -186,8 +187,8 @@ fn hear_next(edit to_table: Link, edit stream: Stream, edit starts: Starts) -> R
   claim if succeeds { Starts.hear(report: result) returned _ }
 
   report = to_table.receive()
-  stream.hear(report) catch _ { fail :nonsense }
-  starts.hear(report)
+  @stream.hear(report) catch _ { fail :nonsense }
+  @starts.hear(report)
   if report is :ping { to_table.send(:pong) }
   report
 }
