@@ -60,12 +60,7 @@ pub fn send_job(address: settings.Peer, segments: [Segment], sheet: SheetId?, pa
   claim before Link.send { Starts.hear never failed _ }
 
   // The link and the stream are used only by the functions below, which keep them in step.
-  claim never uses Link.send except [
-    Session.open_job,
-    Session.send_next,
-    keep_alive,
-    Session.hear_next,
-  ]
+  claim never uses Link.send except [Session.open_job, Session.send_next, keep_alive]
   claim never uses Stream.next_to_send except [Session.send_next]
   claim never uses Stream.hear except [Session.hear_next]
   claim never uses Starts.hear except [Session.hear_next]
@@ -118,17 +113,19 @@ fn Session.send_on_one_connection(edit self) fails link.Error | Stuck {
   claim Starts.hear never failed _ or fails Stuck { .. }
 
   var to_table = @open_job()
-  while not @stream.is_done() {
+  loop {
     invariant has_only_asked_for(@job, @stream.sheet)
+
+    report = @hear_next(edit to_table)
+    if report is :opened(_) { @outage = none }
+    if news(report, @stream) is some(line) { Console.print(line) }
+    if @stream.is_done() { return }
 
     while @send_next(edit to_table) {
       invariant has_only_asked_for(@job, @stream.sheet)
     }
 
-    keep_alive(edit to_table)
-    report = @hear_next(edit to_table)
-    if report is :opened(_) { @outage = none }
-    if news(report, @stream) is some(line) { Console.print(line) }
+    keep_alive(edit to_table, report)
   }
 }
 
@@ -167,20 +164,20 @@ fn Session.send_next(edit self, edit to_table: Link) -> Bool fails link.Error {
   true
 }
 
-// On a slow link, the table's pings can be many seconds behind its other reports.
-fn keep_alive(edit to_table: Link) fails link.Error {
+// Answers a ping. On a slow link, those can be many seconds behind the table's other reports, so it
+// also answers any report once the sender has been silent for as long as there is between pings.
+fn keep_alive(edit to_table: Link, heard: Report) fails link.Error {
   claim before Link.send(_, request) { request is :pong }
 
-  if to_table.time_since_sent() >= ping_interval { to_table.send(:pong) }
+  if heard is :ping or to_table.time_since_sent() >= ping_interval { to_table.send(:pong) }
 }
 
-// Waits for a report, and answers it if it's a ping.
+// Waits for a report.
 fn Session.hear_next(edit self, edit to_table: Link) -> Report fails link.Error | Stuck {
   // The stream hears each report once, and nothing else. One that it doesn't believe is a failure.
   claim Link.receive.calls.size == 1 and Stream.hear.calls.size <= 1
   claim before Stream.hear(_, heard) { last Link.receive returned report and report == heard }
   claim if succeeds { Stream.hear(report: result) returned _ }
-  claim before Link.send(_, request) { request is :pong }
 
   // So does the count of starts.
   claim Starts.hear.calls.size <= 1
@@ -189,7 +186,6 @@ fn Session.hear_next(edit self, edit to_table: Link) -> Report fails link.Error 
   report = to_table.receive()
   @stream.hear(report) catch _ { fail :nonsense }
   @starts.hear(report)
-  if report is :ping { to_table.send(:pong) }
   report
 }
 
