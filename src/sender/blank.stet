@@ -1,7 +1,7 @@
 // Changes the sheet for `send --new-sheet`. The operator has vouched for the metal that's on the
 // table now, so there's one try. By a later one, that metal could have another job's cuts in it.
 import settings
-import /share/protocol { SheetId }
+import /share/protocol { SheetId, Status }
 import ./link { Link }
 import ./operator
 
@@ -27,13 +27,18 @@ pub fn change_sheet(address: settings.Peer) -> SheetId fails link.Error {
       and every Link.ask returned seen { seen == now or seen.sheet + 1 == result }
   }
 
-  var to_table = link.connect(address)
-  found = to_table.ask(:status)
+  operator.give(address, :new_sheet, check_finished, check_next_blank).sheet
+}
 
-  // While another sender was cutting, the table would only call itself busy.
+// While another sender was cutting, the table would only call itself busy.
+fn check_finished(found: Status) fails link.Error {
   if found.job is some(job) and found.last_cut < job.segments { fail :refused(:unfinished) }
-  changed = to_table.ask(:new_sheet)
-  if changed.sheet != found.sheet + 1 or changed.job is not none { fail :refused(:other_sheet) }
-  operator.print_status(changed)
-  changed.sheet
+}
+
+// Today's table refuses with `used` if another change of sheet came first, so it always passes
+// this. But an older table doesn't, and the protocol has no version to tell them apart. On one of
+// those, a skipped number means that the metal may have another job's cuts in it. This check is
+// also what proves the last claim above, whatever the table does.
+fn check_next_blank(found: Status, answer: Status) fails link.Error {
+  if answer.sheet != found.sheet + 1 or answer.job is not none { fail :refused(:other_sheet) }
 }

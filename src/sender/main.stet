@@ -41,6 +41,7 @@ claim before link.Link.send(_, request) {
   if request is :command(given) and given.command is not :status {
     link.connect.calls.size <= 1
       and link.Link.send.calls.size <= 1
+      and link.Link.send(request: request) never called
       and link.Link.receive returned :status(_)
   }
 }

@@ -1,33 +1,43 @@
 // The operator's commands.
 import settings
-import /share/protocol { Command, Operate, Status }
+import /share/protocol { Command, Status }
 import ./link
 
-// Sends the command once, and prints how the table stands afterward. It's never retried, since a
-// second `resume` could end a flameout that the operator hasn't seen.
 pub fn run(address: settings.Peer, command: Command) fails link.Error {
-  // Apart from asking for the status, which changes nothing, it sends just this command, once.
+  // Apart from asking for the status, which changes nothing, it sends just this command. The claim
+  // at the top of main.stet says when.
   claim before link.Link.send(_, request) {
-    request == :command(Operate { command: :status })
-      or (request == :command(Operate { command })
-        and link.Link.send(request: request) never called)
-  }
-
-  // The table runs a command only within ten seconds of its last answer. Without that answer, one
-  // could be held up for any length of time.
-  claim before link.Link.send(_, request) {
-    request == :command(Operate { command: :status }) or link.Link.receive returned :status(_)
+    request is :command(given) and (given.command is :status or given.command == command)
   }
 
   claim link.connect.calls.size <= 1
   claim if succeeds { link.Link.ask(command: command) returned _ }
 
-  var to_table = link.connect(address)
-  _ = to_table.ask(:status)
-  print_status(to_table.ask(command))
+  _ = give(address, command, _ => {}, (_, _) => {})
 }
 
-pub fn print_status(status: Status) { Console.print("{torch_state(status)}; {progress(status)}") }
+// Sends the command once, and prints and returns how the table stands afterward. It's never
+// retried, since a second `resume` could end a flameout that the operator hasn't seen.
+//
+// The command isn't sent if `check_before` fails on how the table stands, and nothing is printed if
+// `check_after` fails on that and the answer.
+pub fn give(
+  address: settings.Peer,
+  command: Command,
+  check_before: fn(Status) fails link.Error,
+  check_after: fn(Status, Status) fails link.Error,
+) -> Status fails link.Error {
+  var to_table = link.connect(address)
+
+  // The table runs a command only within ten seconds of its last answer. Without that answer, one
+  // could be held up for any length of time.
+  found = to_table.ask(:status)
+  check_before(found)
+  answer = to_table.ask(command)
+  check_after(found, answer)
+  Console.print("{torch_state(answer)}; {progress(answer)}")
+  answer
+}
 
 fn torch_state(status: Status) -> Str {
   if status.is_flamed_out { return "flamed out" }
