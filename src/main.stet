@@ -9,9 +9,10 @@ import /share/protocol { SheetId }
 import ./folder
 import ./machine { Capacity }
 import ./record { Record }
-import ./state { Shared, State, StateOption, Storage, Turns }
+import ./state { State }
 import ./talk
 import ./torch
+import ./store { Shared, StateFolder, Storage, Turns }
 
 // Simulates a plasma cutting table.
 data Options {
@@ -41,8 +42,8 @@ claim never uses machine.Machine.confirm_sheet except [talk.serve_client]
 claim never uses State.drop_sender except [State.close, torch.run]
 
 // Every change goes through the function that saves it, and nothing else writes to the folder.
-claim never uses shared_state.change except [state.change_in_time]
-claim never uses files except [folder.lock, folder.recover, state.change_in_time]
+claim never uses shared_state.change except [store.change_in_time]
+claim never uses files except [folder.lock, folder.recover, store.change_in_time]
 
 // The exit code is 2 for a bad option, and 1 for any other failure.
 fn main() -> u8 {
@@ -69,8 +70,8 @@ fn serve(options: Options, path: Path?, saved: Record) -> u8 {
   // with no sheet saved.
   sheet: SheetId = Random.below(protocol.max_number / 2)
   faults = torch.Faults { flameouts: options.flameout_at, drops: options.drop_at }
-  with Shared = state.new(options.buffer, sheet, saved),
-      Storage = StateOption { path },
+  with Shared = store.new(options.buffer, sheet, saved),
+      Storage = StateFolder { path },
       Turns = Semaphore.new(1) {
     has_listened = listener.serve(
       options.listen.host,

@@ -6,6 +6,7 @@ import /share/frames
 import /share/protocol { Command, Open, Refusal, Refused, Report, Request, Status }
 import /share/protocol { command_time_limit, ping_interval, silence_limit }
 import ./state { Dropped, LinkId, State }
+import ./store
 
 pub const options: listener.Options = listener.Options {
   idle_timeout: silence_limit,
@@ -23,7 +24,7 @@ fn close(id: LinkId) {
   claim before State.close(_, link) { link == id }
   claim State.close called
 
-  state.change(now => now.close(id))
+  store.change(now => now.close(id))
 }
 
 pub fn handle_connection(edit connection: listener.Connection) {
@@ -86,7 +87,7 @@ fn run_command(command: Command, seen: Status?, deadline: MonotonicTime) -> Stat
   claim before State.run(_, given, since) { given == command and since == seen }
   claim if succeeds { State.run returned result }
 
-  state.change_in_time(
+  store.change_in_time(
     () => if Clock.monotonic() > deadline { fail listener.EndReason.idle },
     now => now.run(command, seen),
   )
@@ -106,13 +107,13 @@ fn serve_sender(edit connection: listener.Connection, request: Open) {
 
   // When the connection ends, its link is closed, which stops the torch.
   claim if fails {
-    state.change never returned _ or (last State.open returned own and close(own) called)
+    store.change never returned _ or (last State.open returned own and close(own) called)
   }
 
   claim never uses listener.Connection.send except [send_reports]
   claim never uses State.take_outbox except [send_reports]
 
-  link = Link { id: state.change(now => now.open(request)) }
+  link = Link { id: store.change(now => now.open(request)) }
   var last_heard = Clock.monotonic(), last_ping = Clock.monotonic()
   var refusal: Refusal? = none
   loop {
@@ -131,9 +132,9 @@ fn serve_sender(edit connection: listener.Connection, request: Open) {
       fail listener.EndReason.idle
     } else {
       _ = connection.wait_for_more_input_or(
-        state.changed,
+        store.changed,
         min(last_ping + ping_interval, last_heard + silence_limit) - Clock.monotonic(),
-        () => state.read(now => now.has_news_for(link.id)),
+        () => store.read(now => now.has_news_for(link.id)),
       )
     }
   }
@@ -147,13 +148,13 @@ fn send_reports(edit connection: listener.Connection, link: LinkId, is_ping_due:
         == (taken + if is_ping_due { [Report.ping] } else { [] }).flat_map(report => report.frame())
   }
 
-  claim state.change.calls.size == 1 and listener.Connection.send.calls.size <= 1
+  claim store.change.calls.size == 1 and listener.Connection.send.calls.size <= 1
   claim if succeeds { listener.Connection.send returned _ }
   claim if succeeds {
     after listener.Connection.send returned _ { listener.Connection.flush returned _ }
   }
 
-  var reports = state.change(now => now.take_outbox(link))
+  var reports = store.change(now => now.take_outbox(link))
   if is_ping_due { reports.push(:ping) }
   connection.send(reports.flat_map(report => report.frame()))
   connection.flush()  // Or they'd be held until there's no more input, through any number of saves.
@@ -169,7 +170,7 @@ fn handle_sender_requests(link: LinkId, requests: [Request]) -> Refusal? {
     }
   }
 
-  state.change(now => {
+  store.change(now => {
     for request in requests {
       match request {
         :segment(delivery) => now.receive(link, delivery) catch Refusal(why) { return some(why) }

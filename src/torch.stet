@@ -3,7 +3,8 @@
 import tasks
 import /share/geometry { Segment }
 import /share/protocol { Count, Delivery }
-import ./state { State, changed }
+import ./state { State }
+import ./store { changed }
 
 // In millimeters a second.
 pub type Speed = Int where it >= 1
@@ -29,12 +30,12 @@ pub fn run(speed: Speed, take faults: Faults) {
 
   claim never uses State.new  // A fresh state would forget the cuts, and end a flameout.
 
-  while changed.wait_for_item(() => state.read(now => now.machine.under_torch())) is :ok(cut) {
+  while changed.wait_for_item(() => store.read(now => now.machine.under_torch())) is :ok(cut) {
     time = time_to_cut(cut.segment, speed)
     if faults.flameouts.any(at => at == cut.number) {
       if not travel(cut, time / 2) { continue }
       _ = use_up(edit faults.flameouts, cut.number)
-      state.change(now => now.flame_out())
+      store.change(now => now.flame_out())
       Console.print("flameout during {cut.number}")
     } else if travel(cut, time) and finish(cut, faults.drops.any(at => at == cut.number)) {
       print_cut(cut)
@@ -48,7 +49,7 @@ pub fn run(speed: Speed, take faults: Faults) {
 // Returns false if the cut was interrupted. A drop is part of the same change, so that the sender
 // can't hear of the cut first.
 fn finish(cut: Delivery, drops_sender: Bool) -> Bool {
-  state.change(now => {
+  store.change(now => {
     if not now.finish_cut(cut) { return false }
     if drops_sender { now.drop_sender() }
     true
@@ -65,7 +66,7 @@ fn use_up(edit planned: List<SegmentNumber>, number: Count) -> Bool {
 
 // Moves along the segment for that long. Returns false if the torch was stopped first.
 fn travel(cut: Delivery, time: Duration) -> Bool {
-  was_stopped = changed.wait_until(time, () => state.read(now => now.machine.epoch != cut.epoch))
+  was_stopped = changed.wait_until(time, () => store.read(now => now.machine.epoch != cut.epoch))
   not was_stopped and not tasks.is_canceled()
 }
 
