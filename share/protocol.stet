@@ -79,15 +79,23 @@ pub data Numbered { number: Count }
 // resumes.
 pub data Flameout { last_cut: Count }
 
+// The table starts with a sheet that's unknown, or unconfirmed if one was saved. It's known once
+// the operator has given `new_sheet`, `scrap` or `same_sheet`.
+pub type SheetState = unknown | unconfirmed | known
+
 pub data Status {
   sheet: SheetId,
-  is_sheet_known: Bool,  // False from the table's start until `new_sheet`, `scrap` or `same_sheet`.
-  has_saved_sheet: Bool = false,  // True while a saved sheet is waiting for one of those.
+  is_sheet_known: Bool,           // These two flags are how a SheetState is written on the wire.
+  has_saved_sheet: Bool = false,  // True just while the sheet is unconfirmed.
   job: Job?,
   last_cut: Count,
   buffered: Count,
   has_sender: Bool,
   is_flamed_out: Bool,
+}
+
+pub fn Status.sheet_state(self) -> SheetState {
+  if @has_saved_sheet { :unconfirmed } else if @is_sheet_known { :known } else { :unknown }
 }
 
 // The table closes the connection after this.

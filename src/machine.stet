@@ -1,7 +1,7 @@
 // The table's rules: its buffer, its credits and its progress through a job. Nothing here waits.
 // A method that has something to tell the sender returns the reports, in order.
 import /share/protocol { Count, Credit, Delivery, Epoch, Flameout, Job, Numbered, Open }
-import /share/protocol { Opened, Refusal, Report, SheetId, Start, Status }
+import /share/protocol { Opened, Refusal, Report, SheetId, SheetState, Start, Status }
 import ./record { Record, Sheet }
 
 pub type Capacity = Int where 1 <= it <= protocol.max_buffer_size
@@ -9,8 +9,7 @@ pub type Capacity = Int where 1 <= it <= protocol.max_buffer_size
 pub type Machine {
   pub readonly capacity: Capacity,
   pub readonly sheet: SheetId,
-  pub readonly is_sheet_known: Bool = false,   // At a start, it may already have cuts in it.
-  pub readonly has_saved_sheet: Bool = false,  // The job and its cuts await the operator's word.
+  pub readonly sheet_state: SheetState = :unknown,  // At a start, it may already have cuts in it.
   pub readonly job: Job? = none,
   pub readonly last_cut: Count = 0,
   pub readonly has_sender: Bool = false,
@@ -40,16 +39,12 @@ pub type Machine {
       0
     }
 
-  // An unknown sheet has only the job and the cuts that were saved, and nothing is waiting to be
-  // cut.
-  claim @is_sheet_known or @has_saved_sheet or (@job is none and @finished.is_empty())
-  claim @is_sheet_known or (not @has_sender and @buffer.is_empty())
-  claim not (@is_sheet_known and @has_saved_sheet)
+  // An unknown sheet has no job and no cuts, and only a known one has anything waiting to be cut.
+  claim if @sheet_state is :unknown { @job is none and @finished.is_empty() }
+  claim @sheet_state is :known or (not @has_sender and @buffer.is_empty())
 
   // Only the operator makes the sheet known, and then it stays known.
-  claim every method except [change_sheet, confirm_sheet] {
-    @is_sheet_known == old @is_sheet_known and @has_saved_sheet == old @has_saved_sheet
-  }
+  claim every method except [change_sheet, confirm_sheet] { @sheet_state == old @sheet_state }
 
   // Only the operator ends a flameout.
   claim every method except [resume] {
@@ -82,9 +77,9 @@ fn segments_in(job: Job?) -> Count {
 
 // A table that has just started. `sheet` names its metal unless a sheet was saved.
 pub fn Machine.new(capacity: Capacity, sheet: SheetId, saved: Record = record.empty) -> Machine {
-  claim result.capacity == capacity and not result.is_sheet_known and not result.has_sender
+  claim result.capacity == capacity and not result.has_sender
   claim result.is_flamed_out == saved.is_flamed_out and result.epoch == saved.next_epoch
-  claim result.has_saved_sheet == (saved.sheet is not none)
+  claim result.sheet_state == if saved.sheet is none { :unknown } else { :unconfirmed }
   claim if saved.sheet is some(kept) {
     result.sheet == kept.id and result.job == kept.job and result.last_cut == kept.last_cut
   } else {
@@ -99,7 +94,7 @@ pub fn Machine.new(capacity: Capacity, sheet: SheetId, saved: Record = record.em
   Machine {
     ..machine,
     sheet: kept.id,
-    has_saved_sheet: true,
+    sheet_state: :unconfirmed,
     job: kept.job,
     last_cut: kept.last_cut,
     finished: proof_only(range_list(1, kept.last_cut + 1)),
@@ -114,11 +109,11 @@ pub fn Machine.record(self) -> Record {
   claim if result.sheet is some(kept) {
     kept.id == @sheet and kept.job == @job and kept.last_cut == @last_cut
   } else {
-    not @is_sheet_known and not @has_saved_sheet
+    @sheet_state is :unknown
   }
 
   Record {
-    sheet: if @is_sheet_known or @has_saved_sheet {
+    sheet: if @sheet_state is not :unknown {
       Sheet { id: @sheet, job: @job, last_cut: @last_cut }
     } else {
       none
@@ -132,7 +127,7 @@ pub fn Machine.record(self) -> Record {
 pub fn Machine.open(edit self, request: Open) -> List<Report> fails Refusal {
   spec names_no_other_sheet = request.sheet is none or request.sheet == old @sheet
   spec is_no_other_job = old @job is none or old @job == request.job
-  spec is_for_this_sheet = old @is_sheet_known and names_no_other_sheet and is_no_other_job
+  spec is_for_this_sheet = old @sheet_state is :known and names_no_other_sheet and is_no_other_job
   claim succeeds == (not old @has_sender and is_for_this_sheet)
   claim if succeeds {
     @has_sender and @job == request.job and @last_cut == old @last_cut
@@ -150,18 +145,19 @@ pub fn Machine.open(edit self, request: Open) -> List<Report> fails Refusal {
   claim (fails :busy) == (old @has_sender and is_for_this_sheet)
   claim (fails :other_sheet) == not names_no_other_sheet
   claim (fails :other_job) == (names_no_other_sheet and not is_no_other_job)
-  claim (fails :unknown_sheet)
-    == (names_no_other_sheet and not old @is_sheet_known and not old @has_saved_sheet)
+  claim (fails :unknown_sheet) == (names_no_other_sheet and old @sheet_state is :unknown)
 
   // It waits for `same_sheet` too, so the same goes for that.
   claim (fails :unconfirmed_sheet)
-    == (names_no_other_sheet and is_no_other_job and old @has_saved_sheet)
+    == (names_no_other_sheet and is_no_other_job and old @sheet_state is :unconfirmed)
 
   if request.sheet is some(sheet) and sheet != @sheet { fail :other_sheet }
   if @job is some(job) and job != request.job { fail :other_job }
-  if @has_saved_sheet { fail :unconfirmed_sheet }
-  if not @is_sheet_known { fail :unknown_sheet }
-  if @has_sender { fail :busy }
+  match @sheet_state {
+    :unknown => fail :unknown_sheet
+    :unconfirmed => fail :unconfirmed_sheet
+    :known => if @has_sender { fail :busy }
+  }
 
   @job = request.job
   @has_sender = true
@@ -293,15 +289,14 @@ pub fn Machine.resume(edit self) -> List<Report> fails Refusal {
 
 // The operator has checked that the metal lies just as it did when it was saved.
 pub fn Machine.confirm_sheet(edit self) fails Refusal {
-  claim if old @has_saved_sheet {
-    succeeds
-      and identical(self, Machine { ..old self, is_sheet_known: true, has_saved_sheet: false })
+  claim if old @sheet_state is :unconfirmed {
+    succeeds and identical(self, Machine { ..old self, sheet_state: :known })
   } else {
     fails :nothing_saved and identical(self, old self)
   }
 
-  if not @has_saved_sheet { fail :nothing_saved }
-  self = Machine { ..self, is_sheet_known: true, has_saved_sheet: false }
+  if @sheet_state is not :unconfirmed { fail :nothing_saved }
+  @sheet_state = :known
 }
 
 // Puts a blank sheet on the table. Nothing else forgets a job, so sending a finished one again
@@ -312,7 +307,7 @@ pub fn Machine.change_sheet(edit self, may_scrap: Bool, seen: Status? = none) fa
   claim succeeds == (is_free and is_unused_since(old self, seen))
   claim (fails :used) == (is_free and not is_unused_since(old self, seen))
   claim if succeeds {
-    @sheet != old @sheet and @is_sheet_known and @job is none
+    @sheet != old @sheet and @sheet_state is :known and @job is none
   } else {
     identical(self, old self)
   }
@@ -326,8 +321,7 @@ pub fn Machine.change_sheet(edit self, may_scrap: Bool, seen: Status? = none) fa
   self = Machine {
     ..self,
     sheet: @sheet + 1,
-    is_sheet_known: true,
-    has_saved_sheet: false,
+    sheet_state: :known,
     job: none,
     last_cut: 0,
     finished: proof_only([]),

@@ -42,8 +42,7 @@ pub type State {
   // No connection and no torch ends a flameout or changes the sheet, and only the torch cuts.
   claim every method except [run] {
     @machine.sheet == old @machine.sheet
-      and @machine.is_sheet_known == old @machine.is_sheet_known
-      and @machine.has_saved_sheet == old @machine.has_saved_sheet
+      and @machine.sheet_state == old @machine.sheet_state
       and (@machine.is_flamed_out or not old @machine.is_flamed_out)
   }
 
@@ -68,7 +67,7 @@ pub spec fn State.serves(self, link: LinkId) -> Bool {
 }
 
 pub fn State.new(capacity: Capacity, sheet: SheetId, saved: Record = record.empty) -> State {
-  claim not result.machine.is_sheet_known and result.machine.record() == saved
+  claim result.machine.sheet_state is not :known and result.machine.record() == saved
 
   State { machine: Machine(capacity, sheet, saved) }
 }
@@ -76,7 +75,7 @@ pub fn State.new(capacity: Capacity, sheet: SheetId, saved: Record = record.empt
 // ## For the sender's connection
 
 pub fn State.open(edit self, request: Open) -> LinkId {
-  spec may_open = old @machine.is_sheet_known
+  spec may_open = old @machine.sheet_state is :known
     and not old @machine.has_sender
     and (old @machine.job is none or old @machine.job == request.job)
     and (request.sheet is none or request.sheet == old @machine.sheet)
@@ -192,7 +191,7 @@ pub fn State.run(edit self, command: Command, seen: Status? = none) -> Status {
     :resume => was.is_flamed_out
     :new_sheet => may_change and (was.job is none or was.last_cut == was.job?.segments)
     :scrap => may_change
-    :same_sheet => was.has_saved_sheet
+    :same_sheet => was.sheet_state is :unconfirmed
   }
 
   claim if fails or command is :status { identical(self, old self) }
@@ -208,8 +207,7 @@ pub fn State.run(edit self, command: Command, seen: Status? = none) -> Status {
 
   // Only the operator's word that it's blank, or the same one, makes the sheet known.
   spec names_sheet = command is :new_sheet | :scrap | :same_sheet
-  claim @machine.is_sheet_known == (was.is_sheet_known or (succeeds and names_sheet))
-  claim @machine.has_saved_sheet == (was.has_saved_sheet and not (succeeds and names_sheet))
+  claim @machine.sheet_state == if succeeds and names_sheet { :known } else { was.sheet_state }
 
   // No command loses a cut, unless it takes the sheet off for good.
   claim if succeeds and command is :new_sheet | :scrap {
@@ -220,8 +218,8 @@ pub fn State.run(edit self, command: Command, seen: Status? = none) -> Status {
 
   claim if succeeds {
     result.sheet == @machine.sheet
-      and result.is_sheet_known == @machine.is_sheet_known
-      and result.has_saved_sheet == @machine.has_saved_sheet
+      and result.is_sheet_known == (@machine.sheet_state is :known)
+      and result.has_saved_sheet == (@machine.sheet_state is :unconfirmed)
       and result.job == @machine.job
       and result.last_cut == @machine.last_cut
       and result.buffered == @machine.buffer.size
@@ -244,8 +242,8 @@ pub fn State.run(edit self, command: Command, seen: Status? = none) -> Status {
 fn State.status(self) -> Status {
   Status {
     sheet: @machine.sheet,
-    is_sheet_known: @machine.is_sheet_known,
-    has_saved_sheet: @machine.has_saved_sheet,
+    is_sheet_known: @machine.sheet_state is :known,
+    has_saved_sheet: @machine.sheet_state is :unconfirmed,
     job: @machine.job,
     last_cut: @machine.last_cut,
     buffered: @machine.buffer.size,

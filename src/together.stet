@@ -38,7 +38,7 @@ pub type Shop {
       }
 
   // The rest say why.
-  claim @state.machine.is_sheet_known or @state.machine.has_saved_sheet
+  claim @state.machine.sheet_state is not :unknown
   claim @state.machine.job == @job or (@state.machine.job is none and @link is none)
   claim @stream.sheet is none or @stream.sheet == @state.machine.sheet
 
@@ -117,7 +117,11 @@ pub fn Shop.ask_status(edit self) {
 }
 
 pub fn Shop.connect(edit self) {
-  claim if old @state.machine.has_saved_sheet { fails :unconfirmed_sheet } else { succeeds }
+  claim if old @state.machine.sheet_state is :unconfirmed {
+    fails :unconfirmed_sheet
+  } else {
+    succeeds
+  }
 
   if @link is not none { return }
   @link = @state.open(Open { job: @job, sheet: @stream.sheet })
@@ -137,7 +141,7 @@ pub fn Shop.restart_sender(edit self) {
 
 // A table with `--state` loses all but its record. A change that wasn't saved never happened.
 pub fn Shop.restart_table(edit self, capacity: Capacity, spare_sheet: SheetId) {
-  claim not @state.machine.is_sheet_known
+  claim @state.machine.sheet_state is not :known
   claim @state.machine.is_flamed_out == old @state.machine.is_flamed_out
   claim @state.machine.epoch >= old @state.machine.epoch + if old @link is none { 0 } else { 1 }
 
@@ -147,9 +151,9 @@ pub fn Shop.restart_table(edit self, capacity: Capacity, spare_sheet: SheetId) {
 }
 
 pub fn Shop.confirm_sheet(edit self) {
-  claim succeeds and @state.machine.is_sheet_known
+  claim succeeds and @state.machine.sheet_state is :known
 
-  if not @state.machine.is_sheet_known { _ = @state.run(:same_sheet) }
+  if @state.machine.sheet_state is not :known { _ = @state.run(:same_sheet) }
 }
 
 pub fn Shop.send(edit self, segment: Segment) {

@@ -46,10 +46,12 @@ fn torch_state(status: Status) -> Str {
 }
 
 fn progress(status: Status) -> Text {
-  if status.has_saved_sheet { return "sheet unknown; saved: {cuts_in_sheet(status)}" }
-  if not status.is_sheet_known { return "sheet unknown" }
-  if status.job is none { return cuts_in_sheet(status) }
-  "{cuts_in_sheet(status)}, {status.buffered} in the buffer"
+  match status.sheet_state() {
+    :unknown => "sheet unknown"
+    :unconfirmed => "sheet unknown; saved: {cuts_in_sheet(status)}"
+    :known if status.job is none => cuts_in_sheet(status)
+    :known => "{cuts_in_sheet(status)}, {status.buffered} in the buffer"
+  }
 }
 
 fn cuts_in_sheet(status: Status) -> Text {
