@@ -4,7 +4,8 @@ import tasks
 import server/listener
 import /share/frames
 import /share/protocol { Command, Open, Refusal, Refused, Report, Request, Status }
-import /share/protocol { command_time_limit, ping_interval, silence_limit }
+import /share/protocol { command_time_limit, silence_limit }
+import ./heartbeat { Heartbeat }
 import ./state { Dropped, LinkId, State }
 import ./store
 
@@ -17,14 +18,15 @@ pub const options: listener.Options = listener.Options {
   limits: tasks.Limits { cpu: :per_slice(10s), memory: 4 << 20 },
 }
 
-// However a sender's connection ends, even in a panic, its Link is dropped and the torch stops.
-unique type Link { id: LinkId } cleanup close(id)
+// A sender's use of the table. However its connection ends, even in a panic, this is dropped and
+// the torch stops.
+unique type Lease { link: LinkId } cleanup close(link)
 
-fn close(id: LinkId) {
-  claim before State.close(_, link) { link == id }
+fn close(link: LinkId) {
+  claim before State.close(_, closed) { closed == link }
   claim State.close called
 
-  store.change(now => now.close(id))
+  store.change(now => now.close(link))
 }
 
 pub fn handle_connection(edit connection: listener.Connection) {
@@ -113,31 +115,40 @@ fn serve_sender(edit connection: listener.Connection, request: Open) {
   claim never uses listener.Connection.send except [send_reports]
   claim never uses State.take_outbox except [send_reports]
 
-  link = Link { id: store.change(now => now.open(request)) }
-  var last_heard = Clock.monotonic(), last_ping = Clock.monotonic()
-  var refusal: Refusal? = none
+  lease = Lease { link: store.change(now => now.open(request)) }
+  var heartbeat = Heartbeat(Clock.monotonic())
   loop {
-    is_ping_due = Clock.monotonic() >= last_ping + ping_interval
-    if is_ping_due { last_ping = Clock.monotonic() }
-    send_reports(edit connection, link.id, is_ping_due)
-    if refusal is some(reason) { fail reason }
-    connection.mark_idle()
-    if listener.is_draining() { fail listener.EndReason.draining }
-
+    send_reports(edit connection, lease.link, heartbeat.take_ping(Clock.monotonic()))
+    end_if_shutting_down(edit connection)
     requests = take_requests(edit connection)
-    if not requests.is_empty() {
-      last_heard = Clock.monotonic()
-      refusal = handle_sender_requests(link.id, requests)
-    } else if Clock.monotonic() >= last_heard + silence_limit {
-      fail listener.EndReason.idle
-    } else {
-      _ = connection.wait_for_more_input_or(
-        store.changed,
-        min(last_ping + ping_interval, last_heard + silence_limit) - Clock.monotonic(),
-        () => store.read(now => now.has_news_for(link.id)),
-      )
+    if requests.is_empty() {
+      wait_for_news(edit connection, lease.link, heartbeat)
+      continue
+    }
+
+    heartbeat.hear(Clock.monotonic())
+    handle_sender_requests(lease.link, requests) catch Refusal(reason) {
+      // The segments before the refused request were taken, so their acknowledgments go first.
+      send_reports(edit connection, lease.link, heartbeat.take_ping(Clock.monotonic()))
+      fail reason
     }
   }
+}
+
+// A shutdown doesn't wait for the end of a job.
+fn end_if_shutting_down(edit connection: listener.Connection) {
+  connection.mark_idle()
+  if listener.is_draining() { fail listener.EndReason.draining }
+}
+
+// Waits for input, a report or the next ping. Fails if the sender has been silent for too long.
+fn wait_for_news(edit connection: listener.Connection, link: LinkId, heartbeat: Heartbeat) {
+  time = heartbeat.time_to_wait(Clock.monotonic()) else fail listener.EndReason.idle
+  _ = connection.wait_for_more_input_or(
+    store.changed,
+    time,
+    () => store.read(now => now.has_news_for(link)),
+  )
 }
 
 fn send_reports(edit connection: listener.Connection, link: LinkId, is_ping_due: Bool) {
@@ -160,17 +171,18 @@ fn send_reports(edit connection: listener.Connection, link: LinkId, is_ping_due:
   connection.flush()  // Or they'd be held until there's no more input, through any number of saves.
 }
 
-// Stops at a request that's refused, and returns why. They share one change, because each change
-// may wait for a save. One at a time, they'd fall far behind, and hide a sender's silence.
-fn handle_sender_requests(link: LinkId, requests: [Request]) -> Refusal? {
+// Fails at a request that's refused, and keeps those before it. They share one change, because each
+// change may wait for a save. One at a time, they'd fall far behind, and hide a sender's silence.
+fn handle_sender_requests(link: LinkId, requests: [Request]) {
   claim before State.receive(_, own, delivery) { own == link and requests.has(:segment(delivery)) }
-  claim if succeeds and result is none {
+  claim if succeeds {
     every request in requests {
       if request is :segment(delivery) { State.receive(delivery: delivery) returned _ }
     }
   }
 
-  store.change(now => {
+  // A change that failed would be undone, so it returns the refusal.
+  refusal = store.change(now => {
     for request in requests {
       match request {
         :segment(delivery) => now.receive(link, delivery) catch Refusal(why) { return some(why) }
@@ -181,6 +193,8 @@ fn handle_sender_requests(link: LinkId, requests: [Request]) -> Refusal? {
 
     none
   })
+
+  if refusal is some(reason) { fail reason }
 }
 
 fn read_request(edit connection: listener.Connection) -> Request {
