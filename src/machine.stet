@@ -1,7 +1,7 @@
 // The table's rules: its buffer, its credits and its progress through a job. Nothing here waits.
 // A method that has something to tell the sender returns the reports, in order.
 import /share/protocol { Count, Credit, Delivery, Epoch, Flameout, Job, Numbered, Open }
-import /share/protocol { Opened, Refusal, Report, SheetId, SheetState, Start, Status }
+import /share/protocol { Opened, Refusal, Report, SheetId, SheetState, Start }
 import ./record { Record, Sheet }
 
 pub type Capacity = Int where 1 <= it <= protocol.max_buffer_size
@@ -113,15 +113,13 @@ pub fn Machine.record(self) -> Record {
   }
 
   Record {
-    sheet: if @sheet_state is not :unknown {
-      Sheet { id: @sheet, job: @job, last_cut: @last_cut }
-    } else {
-      none
-    },
+    sheet: if @sheet_state is :unknown { none } else { @current_sheet() },
     is_flamed_out: @is_flamed_out,
     next_epoch: if @has_sender { @epoch + 1 } else { @epoch },
   }
 }
+
+fn Machine.current_sheet(self) -> Sheet { Sheet { id: @sheet, job: @job, last_cut: @last_cut } }
 
 // Gives the table to a sender, and tells it where to pick up.
 pub fn Machine.open(edit self, request: Open) -> List<Report> fails Refusal {
@@ -300,9 +298,9 @@ pub fn Machine.confirm_sheet(edit self) fails Refusal {
 }
 
 // Puts a blank sheet on the table. Nothing else forgets a job, so sending a finished one again
-// can't cut the same metal twice. `seen` is how the table stood when the command was given, if
+// can't cut the same metal twice. `seen` is how the sheet stood when the command was given, if
 // that's known.
-pub fn Machine.change_sheet(edit self, may_scrap: Bool, seen: Status? = none) fails Refusal {
+pub fn Machine.change_sheet(edit self, may_scrap: Bool, seen: Sheet? = none) fails Refusal {
   spec is_free = not old @has_sender and (may_scrap or old @last_cut == segments_in(old @job))
   claim succeeds == (is_free and is_unused_since(old self, seen))
   claim (fails :used) == (is_free and not is_unused_since(old self, seen))
@@ -314,9 +312,7 @@ pub fn Machine.change_sheet(edit self, may_scrap: Bool, seen: Status? = none) fa
 
   if @has_sender { fail :busy }
   if @last_cut < segments_in(@job) and not may_scrap { fail :unfinished }
-  if seen is some(was) and (was.sheet, was.job, was.last_cut) != (@sheet, @job, @last_cut) {
-    fail :used
-  }
+  if seen is some(was) and was != @current_sheet() { fail :used }
 
   self = Machine {
     ..self,
@@ -330,8 +326,8 @@ pub fn Machine.change_sheet(edit self, may_scrap: Bool, seen: Status? = none) fa
 
 // A sheet never comes back, and never loses its job or a cut. So if these are as they were, the
 // sheet hasn't been changed, no job has been first opened on it, and no segment has been finished.
-pub spec fn is_unused_since(machine: Machine, seen: Status?) -> Bool {
+pub spec fn is_unused_since(machine: Machine, seen: Sheet?) -> Bool {
   if seen is some(was) {
-    machine.sheet == was.sheet and machine.job == was.job and machine.last_cut == was.last_cut
+    machine.sheet == was.id and machine.job == was.job and machine.last_cut == was.last_cut
   }
 }

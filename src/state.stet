@@ -2,7 +2,7 @@
 // waits. src/store.stet shares it and saves it.
 import /share/protocol { Command, Delivery, Open, Report, SheetId, Status }
 import ./machine { Capacity, Machine }
-import ./record { Record }
+import ./record { Record, Sheet }
 import ./tally { Tally }
 
 // Tells one sender's connection from the next.
@@ -182,8 +182,8 @@ pub fn State.drop_sender(edit self) {
 
 // ## For the operator
 
-// `seen` is how the table stood when the command was given, if that's known.
-pub fn State.run(edit self, command: Command, seen: Status? = none) -> Status {
+// `seen` is how the sheet stood when the command was given, if that's known.
+pub fn State.run(edit self, command: Command, seen: Sheet? = none) -> Status {
   spec was = old @machine
   spec may_change = not was.has_sender and machine.is_unused_since(was, seen)
   claim succeeds == match command {

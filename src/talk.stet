@@ -3,8 +3,8 @@
 import tasks
 import server/listener
 import /share/frames
-import /share/protocol { Command, Open, Refusal, Refused, Report, Request, Status }
-import /share/protocol { command_time_limit, silence_limit }
+import /share/protocol { Open, Refusal, Refused, Report, Request, silence_limit }
+import ./client { Client }
 import ./heartbeat { Heartbeat }
 import ./state { Dropped, LinkId, State }
 import ./store
@@ -52,22 +52,14 @@ fn serve_client(edit connection: listener.Connection) {
   }
 
   // A change of sheet is judged by the first answer that its client got.
-  claim before run_command(_, seen, _) { has_changed_sheet() or is_first_answer(seen) }
-  claim never uses State.run except [run_command]
+  claim before Client.run(now, _) { has_changed_sheet() or has_first_answer(now) }
+  claim never uses State.run except [Client.run]
 
-  var deadline = Clock.monotonic() + command_time_limit, seen: Status? = none
+  var client = Client()
   loop {
     connection.mark_idle()  // A shutdown doesn't wait for a connection that is between requests.
     match read_request(edit connection) {
-      :command(operate) => {
-        // A client sends a command only once its last one has been answered, so this bounds its
-        // age. The listener's time limits don't, since they leave out time that the table has lost.
-        read_at = Clock.monotonic()
-        status = run_command(operate.command, seen, deadline)
-        if seen is none or operate.command is :new_sheet | :scrap { seen = status }
-        deadline = read_at + command_time_limit
-        connection.send(Report.status(status).frame())
-      }
+      :command(operate) => connection.send(Report.status(client.run(operate.command)).frame())
       :open(request) => return serve_sender(edit connection, request)
       :segment(_) | :pong => fail Refusal.unexpected
     }
@@ -76,23 +68,13 @@ fn serve_client(edit connection: listener.Connection) {
 
 // A client's own change of sheet doesn't count against its next one.
 spec fn has_changed_sheet() -> Bool {
-  any run_command(command, _, _) returned _ { command is :new_sheet | :scrap }
+  any Client.run(_, command) returned _ { command is :new_sheet | :scrap }
 }
 
-// Only the first command is run with nothing seen.
-spec fn is_first_answer(seen: Status?) -> Bool {
-  (seen is none or run_command returned _)
-    and every run_command(_, earlier, _) returned answer { seen == (earlier else answer) }
-}
-
-fn run_command(command: Command, seen: Status?, deadline: MonotonicTime) -> Status {
-  claim before State.run(_, given, since) { given == command and since == seen }
-  claim if succeeds { State.run returned result }
-
-  store.change_in_time(
-    () => if Clock.monotonic() > deadline { fail listener.EndReason.idle },
-    now => now.run(command, seen),
-  )
+// Only the first command is run with nothing seen, and all the others with what it left.
+spec fn has_first_answer(client: Client) -> Bool {
+  (client.seen is none) == (Client.run never returned _)
+    and every Client.run(earlier, _) returned _ { earlier.seen == client.seen }
 }
 
 fn serve_sender(edit connection: listener.Connection, request: Open) {
