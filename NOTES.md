@@ -34,8 +34,7 @@
 - While the sender can't print, the torch stops, and the job goes on once it can.
 - The sender prints no `cut` line for a cut that it only learns of on its return, whether it lost the
   connection or its output was blocked.
-- The table serves one sender at a time. A second sender of the same job waits its turn, and one with
-  another job is refused at once.
+- A second sender of the same job waits its turn, and one with another job is refused at once.
 - Sending a job that the sheet already has in full cuts nothing, says so, and exits with 0.
 - Each `--flameout-at` and `--drop-at` happens once in a run of the table, and not once for each sheet.
 - Moves take no time, and a cut of no length is allowed. Any other cut can take up to a millisecond
@@ -55,8 +54,8 @@
   been changed.
 
 ### Commands
-- An operator's command is sent once and never retried. Its ten seconds count from when it's sent,
-  which is once the table has answered. After that, `status` shows whether it took effect.
+- A command's ten seconds count from when it's sent, which is once the table has answered. After that,
+  `status` shows whether it took effect.
 - Those ten seconds include the command's save. One that's saved too late is taken back and gets no
   answer, even a `flameout`.
 - A flameout outlasts a reconnection and a change of sheet. `resume` works with no sender connected,
@@ -68,8 +67,8 @@
 - `same-sheet` holds for one run of the table, so each restart needs it again.
 - `--retry-for` covers the whole of an outage, so the time that the table was off and the wait for
   `same-sheet` count together.
-- A flameout is printed and reported only once it's saved. One whose save failed or was interrupted
-  may still need `resume` after the restart.
+- A flameout whose save failed or was interrupted is never printed or reported, but may still need
+  `resume` after the restart.
 - A segment whose end comes while a flameout is being saved is treated as partly cut.
 - A disk that takes seconds over each save can cost the sender its connection.
 - A state folder that has lost its file counts as a new one. Other files in it are left alone.

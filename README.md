@@ -1,233 +1,203 @@
 # Plasma cut job streamer
 
-A simulated plasma table, which is a TCP server, and a sender that streams a cut path to it under
-buffer credits. After a flameout or a dropped connection, the sender picks up right after the last
-segment that was fully cut.
+A plasma table cuts sheet metal by moving a torch along a path of short, straight segments. This
+project has two programs. The *table* simulates such a machine, as a TCP server. The *sender* is what
+an operator uses to stream a job to it.
 
-## Running it
+The table has a small buffer, and grants the sender a *credit* for each segment that it has room for.
+Sometimes the arc goes out, which is called a *flameout*, and sometimes the connection drops. The sender
+then picks up right after the last segment that was fully cut, so that none is skipped and no finished
+one is cut again.
+
+## Cutting a job
+A job is a text file, such as this one, which is jobs/triangle.cut.
+
+    # A right triangle, in millimeters.
+    move 0 0
+    cut 40 0
+    cut 40 30
+    cut 0 0
+
+`move X Y` positions the torch, and `cut X Y` cuts one segment from where the torch is. Positions are
+millimeters from -100000 to 100000, with up to three decimal places, and `#` begins a comment. The file
+has to be UTF-8, with lines that end in LF or CR LF and have no other line break in them.
+
+Build both programs, and start a table. This one is told to lose its arc in segment 2.
+
     stet build -o tmp/table
     stet build src/sender/main.stet -o tmp/sender
+    tmp/table --listen 127.0.0.1:7000 --flameout-at 2
 
-Start a table that loses its arc in segment 6 and hangs up after segment 11. It prints each segment
-that it finishes.
+Send the job from a second terminal. `--new-sheet` is your word that the metal on the table is blank.
 
-    tmp/table --listen 127.0.0.1:7000 --speed 200 --flameout-at 6 --drop-at 11
+    $ tmp/sender --table 127.0.0.1:7000 send jobs/triangle.cut --new-sheet
+    idle; blank sheet
+    starting at segment 1 of 3
+    cut 1 of 3
+    flameout with 1 of 3 cut; waiting for `resume`
 
-From a second terminal, send a job, and say that the sheet is blank. When it reports the flameout,
-resume from a third.
+Resume from a third terminal.
 
-    tmp/sender --table 127.0.0.1:7000 send jobs/bracket.cut --new-sheet
-    tmp/sender --table 127.0.0.1:7000 resume
+    $ tmp/sender --table 127.0.0.1:7000 resume
+    waiting for segments; 1 of 3 cut, 0 in the buffer
 
+The sender then finishes the job.
+
+    starting at segment 2 of 3
+    cut 2 of 3
+    cut 3 of 3
+    done: 3 of 3 cut
+
+Meanwhile, the table has printed what the torch did. You can stop it with Ctrl-C.
+
+    listening on 127.0.0.1:7000
+    cut 1: 0,0 -> 40,0
+    flameout during 2
+    cut 2: 40,0 -> 40,30
+    cut 3: 40,30 -> 0,0
+
+There's a larger job to try in jobs/bracket.cut.
+
+## Commands and options
 | Sender command | What it does |
 |-|-|
-| `send FILE` | Cuts the job, or what's left of it, so it's safe to run again. If the table is away, busy or waiting for `same-sheet`, it keeps trying for `--retry-for` (a minute) |
-| `send FILE --new-sheet` | Reads the job, does what `new-sheet` does, and cuts the job from segment 1. The change of sheet is tried once. If it fails or gets no answer, or the sheet has an unfinished job, even this one or one that's being cut, the sender cuts nothing and exits with 1. `--retry-for` applies only after the change |
-| `status` | Shows what the table is doing |
-| `resume` | Carries on after a flameout |
-| `flameout` | Puts the arc out now |
-| `new-sheet` | Puts on a blank sheet once the job is finished. Each job needs this or `--new-sheet`, including the first |
-| `scrap` | The same, but gives up an unfinished job |
-| `same-sheet` | After a restart with `--state`, says that the metal lies just as it did |
+| `send FILE` | Cuts the job, or what's left of it, so it's safe to run again. If the table is away, busy or waiting for `same-sheet`, it keeps trying for `--retry-for`, which is a minute by default. |
+| `send FILE --new-sheet` | Reads the job, does what `new-sheet` does, and cuts the job from segment 1. Leave the option out when you send again on the same metal, even after a `send` that failed. |
+| `status` | Shows what the table is doing. |
+| `resume` | Carries on after a flameout. |
+| `flameout` | Puts the arc out now. |
+| `new-sheet` | Says that a blank sheet is on the table. It's refused while the last job is unfinished. |
+| `scrap` | Does the same, but gives up an unfinished job. |
+| `same-sheet` | Says, after a restart with `--state`, that the metal lies just as it did. |
 
-It exits with 2 for a bad option or job file, 101 if it did its work but couldn't write its output,
-and 1 for any other failure. The table's `--buffer` is 8 segments by default and at most 256, and
-its `--speed` is 50 mm/s. `--flameout-at` and `--drop-at` can be repeated.
+The sender exits with 2 for a bad option or job file, 101 if it did its work but couldn't write its
+output, and 1 for any other failure.
 
-One `send` starts at the same segment three times at most, so that a link which keeps dropping doesn't
-burn one place without end. In place of a fourth start it exits with 1, whatever `--retry-for` is:
+| Table option | What it does |
+|-|-|
+| `--buffer N` | Sets how many segments the table holds, from 1 to 256. The default is 8. |
+| `--speed N` | Sets how fast it cuts, in millimeters a second. The default is 50. |
+| `--state FOLDER` | Saves its progress there, and creates the folder if need be. |
+| `--flameout-at N` | Loses the arc halfway through segment N. It can be repeated. |
+| `--drop-at N` | Cuts segment N, and hangs up without reporting it. It can be repeated. |
 
-    sender: segment 1 was started 3 times and never finished; check the link
+Each job needs a blank sheet, including the first. A job is known by a hash of its segments, so you can
+rename its file, but an edited path is another job.
 
-A flameout that the sender hears of begins the count afresh, and so does a new `send`.
+A change of sheet is tried only once, whatever `--retry-for` is. It's refused if, since the table first
+answered that sender, the sheet was changed, a job was first opened on it or a segment was finished.
+If the change fails or gets no answer, `send --new-sheet` cuts nothing and exits with 1.
 
-Whenever the table starts, its sheet is unknown, since someone may have swapped the metal. No option
-of the table's skips this. If no sheet was saved, the commands print `sheet unknown`, and a plain `send`
-exits with 1 at once, until you put on a blank sheet and give `new-sheet`, `scrap` or
-`send --new-sheet`. Without `--state` the table saves nothing, so a job that a restart interrupted
-can't be picked up.
+One `send` starts at the same segment three times at most, so that a bad link doesn't burn one place
+without end. It exits with 1 in place of a fourth start. A flameout that it hears of begins the count
+afresh, and so does a new `send`.
 
-`--new-sheet` is your word that the metal is blank, so leave it out when you give a `send` again on
-the same metal.
+PROTOCOL.md describes the messages between the two programs, and NOTES.md has the finer rules.
 
-`new-sheet`, `scrap` and `--new-sheet` change nothing if the sheet was changed, a job was first opened
-on it or a segment was finished while the command was on its way. That counts from the table's first
-answer to that sender, which then exits with 1 and `the table has been used since the command was given`.
+## After a restart
+Whenever the table starts, its sheet is unknown, since someone may have swapped the metal. Without
+`--state` it has saved nothing, so an interrupted job can't be picked up. A plain `send` then exits with
+1 at once, until you put on a blank sheet and say so.
 
-There's no sign-in, so anyone who can reach the table can operate it.
+With `--state`, the table saves the sheet's job, its last cut and any flameout. Each change is on the
+disk before it's printed or reported, so the torch waits for the disk after each segment.
 
-## After a power cut
-With `--state FOLDER`, the table saves the sheet's number, its job, the last cut and any flameout, in
-one small file. It creates the folder if need be. Each change is on the disk before it's printed,
-reported or answered, so the torch waits for the disk after each segment. A segment counts as finished
-once it's saved, so a power cut may cost one printed line. If a save fails, the table says why and
-exits with 1.
+To try that, run the example above with `--state tmp/state` on the table. At the flameout, kill the
+table with `kill -9`, and start it again.
 
-To try it, start a table, and send a job from a second terminal.
+    tmp/table --listen 127.0.0.1:7000 --state tmp/state
 
-    tmp/table --listen 127.0.0.1:7000 --speed 200 --state tmp/state --flameout-at 6
-
-    tmp/sender --table 127.0.0.1:7000 new-sheet
-    tmp/sender --table 127.0.0.1:7000 send jobs/bracket.cut
-
-At the flameout, kill the table with `kill -9`, and start it again on the same folder.
-
-    tmp/table --listen 127.0.0.1:7000 --speed 200 --state tmp/state
-
-Check that the metal hasn't moved, and say so from a third terminal. A saved flameout still needs
-`resume`, before or after `same-sheet`.
+Check that the metal hasn't moved, and say so. A saved flameout still needs `resume`, before or after
+`same-sheet`.
 
     $ tmp/sender --table 127.0.0.1:7000 status
-    flamed out; sheet unknown; saved: 5 of 15 cut
-    $ tmp/sender --table 127.0.0.1:7000 same-sheet
-    flamed out; 5 of 15 cut, 0 in the buffer
+    flamed out; sheet unknown; saved: 1 of 3 cut
     $ tmp/sender --table 127.0.0.1:7000 resume
+    idle; sheet unknown; saved: 1 of 3 cut
+    $ tmp/sender --table 127.0.0.1:7000 same-sheet
+    idle; 1 of 3 cut, 0 in the buffer
 
-The table cuts segments 6 to 15, and the sender ends with `done: 15 of 15 cut`. If it has given up by
-then, after its `--retry-for`, give the same `send` again. If the metal has moved, put on a blank sheet
-and give `scrap` in place of `same-sheet`. That gives up the saved sheet for good, as `new-sheet` does
-if its job is finished.
+The sender carries on from segment 2. If it has given up by then, send the job again without
+`--new-sheet`. If the metal has moved, put on a blank sheet and give `scrap` in place of `same-sheet`,
+which gives up the saved sheet for good.
 
-The table exits with 1 before it listens if it can't write to the folder, another table is using it,
-or what's saved is damaged. After damage, nobody knows what has been cut. To begin afresh, remove the
-folder while no table is using it, start the table, put on a blank sheet and give `new-sheet`.
+The table exits with 1 if a save fails. It also does so before it listens, if it can't write to the
+folder, another table is using it, or what's saved is damaged. After damage, nobody knows what has been
+cut, so remove the folder while no table is using it, and begin again on a blank sheet.
 
-There are two limits:
-- A segment whose end came just before the power cut, and wasn't saved, is treated as partly cut. So
-  it's cut again from its start.
-- The table can't tell that a folder is out of date, as after a restored backup or a run without
+## Limits
+- The table can't see the metal. If you tell it that cut metal is blank, it cuts the same place again.
+- There's no sign-in, so anyone who can reach the table can operate it. It also takes a sender's word
+  for which job its segments belong to.
+- A job file that's cut short can be taken for a whole one, since it has no end mark.
+- A job file is read whole into memory, however large it is.
+- A `resume` that was delayed ends whichever flameout it finds.
+- A segment counts as finished once it's saved. One that ended just before a power cut may be cut again
+  from its start, or may be saved and never printed.
+- A command that's saved too late is taken back, but a power cut before then leaves it in effect.
+- The table can't tell that a state folder is out of date, as after a restored backup or a run without
   `--state`. Don't give `same-sheet` then, or finished segments may be cut again.
-
-## Job files
-Each line is `move X Y`, which positions the torch, or `cut X Y`, which is one straight segment from
-where the torch is. Positions are millimeters from -100000 to 100000, with up to three decimal
-places. `#` begins a comment. A file has to be UTF-8, and its lines end with LF or CR LF. One with
-another kind of line break inside a line is refused. A job file is read whole into memory, with no
-limit on its size.
-
-A job is known by a hash of its segments, and not by its file's name. The table takes the sender's
-word for that id, and doesn't check the segments against it.
-
-## The protocol
-PROTOCOL.md describes the frames and the messages.
+- The table drops its `cut` lines if nobody reads its output.
+- Under a low limit on open files, a flood of connections can shut out the operator or fail a save.
 
 ## What's proved
-The proofs are about what the table has on record, since it can't see the metal. If it's told that cut
-metal is blank, or starts from an old record, it can cut the same place twice.
+`stet prove` proves the following for every input. The proofs are about what the table has on record.
+They take Stet's libraries as given, and don't say that nothing panics or that a job ever finishes.
 
-Below, the *record* is what `--state` saves. An *epoch* is a stretch of cutting between two
-interruptions, and a credit is good only in its own.
+These hold for the table:
+- A sheet's cuts are segments 1, 2, 3 and so on, with none skipped and none repeated. Only the torch
+  counts a cut, once its wait for that segment has ended.
+- It takes a segment exactly when that's the next one and has a valid credit, and the buffer never
+  overflows. A flameout or a lost sender empties the buffer and voids the credits.
+- After a flameout, nothing is cut until `resume`. After a start, nothing is cut until `new-sheet`,
+  `scrap` or `same-sheet`. It runs no command that a client hasn't just given.
+- It serves one sender at a time, and only for the sheet's own job. Its reports to that sender are in
+  order, with none missing, and add up to its real cuts, buffer and credits.
+- The sheet never changes under a sender, and `new-sheet` never gives up an unfinished job. A
+  connection's first change of sheet works only while the sheet, its job and its last cut are as any
+  first answer on that connection showed them.
+- With `--state`, a change to what's saved takes effect only once it's on the disk. A restart finds the
+  same sheet, job, last cut and flameout, and credits from before it buy nothing.
+- What's saved reads back as it was written, and a file with any one byte changed is never read.
 
-Of the table's rules, in src/machine.stet and src/state.stet:
-- A sheet's cuts are segments 1, 2, 3 and so on, with none skipped and none repeated.
-- A segment is taken exactly when it's the next one and has a credit from the current epoch. The
-  buffer never overflows.
-- A flameout or a lost sender empties the buffer and ends the epoch for good. After a flameout the
-  buffer stays empty until `resume`, which is the only command that ends one.
-- The table first tells a sender which sheet it's on. Its reports come in order, with none missing,
-  and add up to its real cuts, buffer and credits. src/tally.stet says what that means.
-- A new table's sheet is unknown, and an unknown sheet gets no sender and no cut. Only `new-sheet`,
-  `scrap` and `same-sheet` make it known, and then it stays known. `same-sheet` works exactly when a
-  saved sheet is waiting, and keeps its number, job and cuts.
-- A table that restarts from its record has the same sheet, job, last cut and flameout. Credits from
-  before the restart buy nothing.
-- A free table with a known sheet accepts a sender unless its job has another id or length than the
-  sheet's, or it names another sheet. Only `new-sheet` and `scrap` change the sheet, and never while
-  a sender has the table.
-- A connection that the table has let go can't deliver a segment, take reports or stop the next
-  sender.
-
-Of its connections and its torch, in src/talk.stet, src/torch.stet and src/main.stet:
-- The table runs only the command that it has just read from a client, so it never resumes or calls a
-  sheet blank unasked. But a `resume` that was delayed ends whichever flameout it finds.
-- If the table has answered on a connection, that connection's first change of sheet works only while
-  the sheet, its job and its last cut are as that first answer showed. The other refusals come first.
-- A sender's connection acts only for itself, and delivers only segments that it has just read.
-  It writes out all the reports that it takes, or else it ends. Ending lets go of the table.
-- Only the torch counts a cut, and only after its wait for that segment has come to its end. The
-  wait itself, and how long it is, are only tested.
-
-Of saving, in src/record.stet, src/folder.stet, src/state.stet and src/main.stet:
-- A record reads back as it was written, and a file with any one byte changed is never read.
-- A change to the record takes effect only once it's safely on the disk.
-- A change that's refused, or taken back for being late, ends with the old record on the disk. That
-  isn't so if the power fails before it has been taken back: the restart then finds the late change.
-- With `--state`, the table serves only after it has taken a lock, and starts from the record that it
-  read. Only a missing file counts as nothing saved. Starting writes only that record again, and no
-  record if the file is damaged or can't be read.
-
-That the table locks, reads and saves in the folder that `--state` names is only tested.
-
-Of the sender, in src/sender:
-- It sends one segment for each credit that it spends, and no more than were granted for the
-  current epoch. A flameout voids the rest, and no credit is carried over to another connection.
-- It sends segments in order, from right after the table's last cut, and never one that's known to
-  be finished. What goes under a number is that segment of the job, as the file was parsed.
-- It believes a report exactly when that agrees with what it knows, so never a `cut` that jumps a
-  number. It keeps the first sheet that it was told, or the one that `--new-sheet` made, and names it
-  whenever it asks for the table.
-- It counts every `start` that it hears, and accepts three at one segment between flameouts. After a
-  fourth it sends nothing. That one count lasts through all its connections is only tested.
-- An acknowledgment never counts as progress. `send` prints `done`, or exits with 0 after reading a
-  job, only when the table has said that its last segment was cut.
-- It sends an operator's command, or the change of sheet of `--new-sheet`, at most once, on its first
-  connection, and only after the table has answered. A plain `send` gives no command but `status`.
-- `send` doesn't connect until it has read the job file and found no mistake. That it finds every
-  mistake is only tested.
-- `send --new-sheet` gives no command but `status` and `new-sheet`, which the table refuses for an
-  unfinished job.
-- It gives `new-sheet` only when the table has just shown nothing left to cut. It goes on only if the
-  answer shows the very next sheet, with no job.
-
-Of the two sets of rules together, in src/together.stet, for any order of events and any delays:
-- However often the table restarts from its record, no segment is skipped, no finished one is cut
-  again, and a flameout stays.
-- The table refuses the sender only while a saved sheet is waiting, and the sender believes every
-  report.
-- The sender never takes a segment for cut unless it has been.
-- They never both wait for the other, unless there's a flameout or the job is done.
-
-That last proof is of a model, which runs the real rules with a queue each way in place of TCP. It
-has one sender and one sheet, which starts out blank. Each change is saved in the same step that makes
-it, and both ends learn of a dropped connection or a restart at the same time. It doesn't say that a
-job ever finishes.
+These hold for the sender:
+- It sends no more segments than it has credits for, and keeps no credit through an interruption.
+- It sends the job's segments in order, from right after the table's last cut, and keeps to one sheet.
+- It says `done` only when the table has reported the last segment cut. An acknowledgment never counts
+  as progress, and it believes no report that disagrees with what it knows.
+- Its count of starts allows three at one segment between flameouts, and it sends nothing once that
+  count has run out.
+- It doesn't connect until it has read the job file and found no mistake.
+- It gives a command other than `status` at most once, and only after the table has answered. A plain
+  `send` never changes the sheet. `send --new-sheet` never gives `scrap`, and cuts only in the sheet that
+  came next after the one that it found.
 
 A message also reads back as it was written, and each one that's read is the next frame.
 
-These proofs take Stet's libraries as given, including its sockets, its shared state and its saves.
-They don't say that nothing panics.
+src/together.stet runs the real rules of both programs as a model, with a queue each way in place of
+TCP. In any order of flameouts, drops and restarts, no segment is skipped and no finished one is cut
+again. The two never both wait for the other, unless there's a flameout or the job is done. The model has
+one sender and one sheet, saves each change at once, and tells both ends of a drop at the same time.
 
 ## What's only tested
-- That the two real programs finish a job together, including with a second sender, a changed
-  sheet, a restart, or a drop that only one end has noticed. Tests run both on a simulated network
-  with kills, outages and races, and each alone against a peer that misbehaves. test/run.py runs the
-  real builds through a relay that counts credits for itself and drops connections in mid-frame.
-- That `--state` brings a job through a real restart. Tests kill the table, cut its power and fail its
-  disk in the middle of saves, on a simulated disk. test/run.py kills the real build twenty times in
-  one job. No test cuts a real disk's power.
-- That changes take turns during a save, that the lock keeps a second table out, and that a failed
-  save ends the table with 1.
-- That a file which is cut short, added to or overwritten is refused. That rests on a CRC-32.
-- That `send --new-sheet` gets its job cut when its change of sheet is answered, and how soon it
-  gives up when it isn't.
-- That each request is acted on and each report goes out promptly.
-- That `state.change`, the few lines between the callers and the table's rules, keeps each change.
-- That a command takes effect within ten seconds or never, whether it stalls, trickles in, or waits
-  for a frozen table or a slow disk. Bug 2 in REVIEWS.md is an exception.
-- That a job keeps its one connection and prints every `cut` line on a slow link or a slow disk, at
-  any `--buffer`. The tests go down to 240 bytes a second from the table, and half a second a save.
-  slow/pace.py runs the real builds at 960 bytes a second, and at 30 ms a save.
-- That five seconds of a sender's silence stop the torch. With `--state`, it can take a few saves more.
-- That the torch stops while the sender can't print, and the job goes on once it can.
-- The torch's timing, that it stops at an interruption, and the planned faults.
-- Reading job files, that an edited path gets another id, and that a table which restarts with no
-  sheet saved has another sheet. Those last two rest on a hash and on a random number.
-- Which command each word on the command line stands for, the rest of what's printed, the names in
-  the JSON, and the timeouts and retries.
+`stet test --scripts` runs both programs on a simulated network and disk, with kills, outages, races and
+power cuts, and then runs the real builds through test/run.py. No test cuts a real disk's power. Only
+tests show the following:
+- The two programs finish a job together, including with a second sender, a changed sheet, a restart,
+  or a drop that only one end has noticed.
+- The table locks, reads and saves in the folder that `--state` names. It keeps each change, changes take
+  turns during a save, and a failed save stops it. It refuses a file that was cut short, added to or
+  overwritten, which rests on a CRC-32.
+- A command takes effect within ten seconds or never, apart from the limit above.
+- A job keeps its one connection on a link of 240 bytes a second, or with half a second for each save.
+  slow/pace.py, which you run by hand, tries the real builds at 960 bytes a second and 30 ms a save.
+- The torch takes the right time, and stops at an interruption, after five seconds of a sender's silence,
+  or while the sender can't print. With `--state`, silence can take a few saves longer to stop it.
+- One count of starts lasts through all of a `send`'s connections.
+- Job files are read correctly, every mistake in one is found, and an edited path is another job.
+- A table that restarts with no sheet saved has another sheet, which rests on a random number.
+- Requests and reports are handled promptly. The command line, the printed text, the names in the JSON,
+  the planned faults, the timeouts and the retries are as described.
 
-## What's checked at run time
-- The sender checks the table's reports against what it already knows, and stops if they disagree.
-- The table checks each command's ten seconds by its own clock, just before it runs it, and again
-  after saving it.
-- Each message that's read is checked for its size and its ranges. That one which is written fits in
-  a frame is checked on every call, and tested.
+Three things are checked on every call as the programs run: a command's ten seconds, each report against
+what the sender already knows, and each message's size and ranges.
